@@ -1,0 +1,20 @@
+# Notes
+
+## Open questions about the spec
+- **How wide may a polynomial be?** SPEC.md says "a chosen bit width", and gives no range. Every
+  width from 1 to 64 is allowed, since values are `u64`s, the widest unsigned integers that Stet has
+  built in. A width of 128 would need another type for inputs and coefficients.
+- **Which short form?** The factorials give one in ordinary powers of x, and another in falling
+  powers such as x(x - 1)(x - 2). The package uses ordinary powers, so that a formula that's already
+  short stays as its author wrote it.
+
+## Rules that must always hold
+1. Reducing my polynomial never changes what it gives for any input.
+2. A sum, a difference, a product or a composition gives, for every input, what I'd get by working
+   out its parts and combining their answers with wrapping arithmetic.
+3. Two polynomials compare equal exactly when they agree on every input.
+4. If they aren't equal, I'm given an input on which they really differ.
+5. A polynomial is called reversible exactly when it visits every value once, and I don't have to
+   wait for every value to be tried.
+6. Every reversible polynomial has an inverse, and composing the two, in either order, reduces to
+   the identity. No other polynomial is given one.
