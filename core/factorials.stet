@@ -1,0 +1,34 @@
+// The falling powers x(x - 1)…(x - k + 1), and the powers of two that they hide.
+//
+// A product of k consecutive integers is a multiple of k!. So if k! has t factors of two, then
+// 2^(width - t) times the falling power of degree k is zero for every input.
+
+import ./terms
+
+// 66! is the first factorial that's a multiple of 2^64, so no width needs a higher falling power.
+pub const max_degree = 66
+
+pub type FallingPower {
+  // Its coefficients modulo 2^64. The last is 1.
+  pub readonly terms: List<u64>,
+
+  // How many times two divides the factorial of its degree.
+  pub readonly twos: Int,
+}
+
+// Item k has degree k.
+pub const falling_powers: List<FallingPower> = all_falling_powers()
+
+fn all_falling_powers() -> List<FallingPower> {
+  var powers: List<FallingPower> = [FallingPower { terms: [1], twos: 0 }]
+  for degree in 0..max_degree { powers.push(powers[degree].next()) }
+  powers
+}
+
+fn FallingPower.next(self) -> FallingPower {
+  degree = u64(@terms.size)
+  FallingPower {
+    terms: terms.product(@terms, [1 -% degree, 1]),
+    twos: @twos + degree.trailing_zeros(),
+  }
+}

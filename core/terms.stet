@@ -1,0 +1,23 @@
+// Arithmetic modulo 2^64 on plain lists of coefficients, in which item k multiplies x^k. Nothing
+// here knows about widths, or reduces a list.
+
+pub fn evaluate(terms: [u64], x: u64) -> u64 {
+  var total: u64 = 0
+  for term in reverse terms { total = total *% x +% term }
+  total
+}
+
+// Adds factor * x^shift * source to the target.
+pub fn add_multiple(edit target: [u64], source: [u64], factor: u64, shift: Size = 0) {
+  require source.size <= target.size - shift
+
+  for at, term in source { target[shift + at] +%= factor *% term }
+}
+
+pub fn product(left: [u64], right: [u64]) -> List<u64> {
+  if left.is_empty() or right.is_empty() { return [] }
+
+  var terms = List.filled(left.size + right.size - 1, u64(0))
+  for shift, factor in left { add_multiple(edit terms, right, factor, shift) }
+  terms
+}
