@@ -7,7 +7,7 @@ pub module
 
 import ./core/short_form { reduce }
 import ./core/terms
-import ./core/words { low_bits }
+import ./core/words { low_bits, minus_one }
 
 // A number of bits, from 1 to 64.
 pub type Width = words.Width
@@ -24,7 +24,7 @@ pub Polynomial is Equal
 // Builds a polynomial from any number of coefficients, with the constant term first. They wrap
 // around at the width.
 pub fn Polynomial.new(width: Width, coefficients: [u64]) -> Polynomial {
-  Polynomial { width, coefficients: reduce(width, copy coefficients) }
+  reduced(width, coefficients)
 }
 
 // The same as `new`, for coefficients that may be negative.
@@ -45,4 +45,29 @@ pub fn Polynomial.evaluate(self, x: u64) -> u64 {
 // Returns the lowest degree of any polynomial that computes this function, or none for zero.
 pub fn Polynomial.degree(self) -> Int? {
   if @coefficients.is_empty() { none } else { @coefficients.size - 1 }
+}
+
+// Returns the polynomial whose value is `self(x) + other(x)`.
+pub fn Polynomial.plus(self, other: Polynomial) -> Polynomial {
+  require @width == other.width
+
+  reduced(@width, terms.sum(@coefficients, other.coefficients, 1))
+}
+
+// Returns the polynomial whose value is `self(x) - other(x)`.
+pub fn Polynomial.minus(self, other: Polynomial) -> Polynomial {
+  require @width == other.width
+
+  reduced(@width, terms.sum(@coefficients, other.coefficients, minus_one))
+}
+
+// Returns the polynomial whose value is `self(x) * other(x)`.
+pub fn Polynomial.times(self, other: Polynomial) -> Polynomial {
+  require @width == other.width
+
+  reduced(@width, terms.product(@coefficients, other.coefficients))
+}
+
+fn reduced(width: Width, take coefficients: List<u64>) -> Polynomial {
+  Polynomial { width, coefficients: reduce(width, coefficients) }
 }

@@ -14,6 +14,14 @@ pub fn add_multiple(edit target: [u64], source: [u64], factor: u64, shift: Size 
   for at, term in source { target[shift + at] +%= factor *% term }
 }
 
+// Returns left + factor * right.
+pub fn sum(left: [u64], right: [u64], factor: u64) -> List<u64> {
+  var terms = copy left
+  terms.grow_to(right.size, 0)
+  add_multiple(edit terms, right, factor)
+  terms
+}
+
 pub fn product(left: [u64], right: [u64]) -> List<u64> {
   if left.is_empty() or right.is_empty() { return [] }
 

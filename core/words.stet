@@ -4,6 +4,7 @@
 // bits of its operands, so it's enough to drop the high bits at the end.
 
 pub const max_width = 64
+pub const minus_one: u64 = 0xffff_ffff_ffff_ffff
 
 pub type Width = Int where 1 <= it <= max_width
 
