@@ -68,6 +68,18 @@ pub fn Polynomial.times(self, other: Polynomial) -> Polynomial {
   reduced(@width, terms.product(@coefficients, other.coefficients))
 }
 
+// Returns the smallest input on which the two differ, or none if they're equal.
+pub fn Polynomial.separating_input(self, other: Polynomial) -> u64? {
+  require @width == other.width
+
+  // Polynomials with at most n coefficients that agree on the first n inputs agree on them all.
+  for x in 0..max(@coefficients.size, other.coefficients.size) {
+    if @evaluate(u64(x)) != other.evaluate(u64(x)) { return u64(x) }
+  }
+
+  none
+}
+
 fn reduced(width: Width, take coefficients: List<u64>) -> Polynomial {
   Polynomial { width, coefficients: reduce(width, coefficients) }
 }
