@@ -5,7 +5,8 @@
 
 pub module
 
-import ./core/short_form { reduce }
+import ./core/factorials { max_size }
+import ./core/short_form { interpolate, reduce }
 import ./core/terms
 import ./core/words { low_bits, minus_one }
 
@@ -66,6 +67,17 @@ pub fn Polynomial.times(self, other: Polynomial) -> Polynomial {
   require @width == other.width
 
   reduced(@width, terms.product(@coefficients, other.coefficients))
+}
+
+// Returns the polynomial whose value is `self(inner(x))`, so `inner` is applied first.
+pub fn Polynomial.compose(self, inner: Polynomial) -> Polynomial {
+  require @width == inner.width
+
+  // Multiplied out, it could have thousands of terms. A few of its values say as much.
+  expanded_size = max(@coefficients.size - 1, 0) * max(inner.coefficients.size - 1, 0) + 1
+  count = min(expanded_size, max_size(@width))
+  values = List.filled_by(count, x => @evaluate(inner.evaluate(u64(x))))
+  Polynomial { width: @width, coefficients: interpolate(@width, values) }
 }
 
 // Returns the smallest input on which the two differ, or none if they're equal.

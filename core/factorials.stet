@@ -4,6 +4,7 @@
 // 2^(width - t) times the falling power of degree k is zero for every input.
 
 import ./terms
+import ./words { Width, odd_inverse }
 
 // 66! is the first factorial that's a multiple of 2^64, so no width needs a higher falling power.
 pub const max_degree = 66
@@ -14,21 +15,32 @@ pub type FallingPower {
 
   // How many times two divides the factorial of its degree.
   pub readonly twos: Int,
+
+  // The inverse, modulo 2^64, of what's left of that factorial without its twos.
+  pub readonly odd_part_inverse: u64,
 }
 
 // Item k has degree k.
 pub const falling_powers: List<FallingPower> = all_falling_powers()
 
+// Returns the first n whose factorial is a multiple of 2^width. A short form has at most n
+// coefficients, and a polynomial's values at the first n inputs settle all its others.
+pub fn max_size(width: Width) -> Size {
+  falling_powers.partition_point(falling => falling.twos < width)
+}
+
 fn all_falling_powers() -> List<FallingPower> {
-  var powers: List<FallingPower> = [FallingPower { terms: [1], twos: 0 }]
+  var powers: List<FallingPower> = [FallingPower { terms: [1], twos: 0, odd_part_inverse: 1 }]
   for degree in 0..max_degree { powers.push(powers[degree].next()) }
   powers
 }
 
 fn FallingPower.next(self) -> FallingPower {
   degree = u64(@terms.size)
+  twos = degree.trailing_zeros()
   FallingPower {
     terms: terms.product(@terms, [1 -% degree, 1]),
-    twos: @twos + degree.trailing_zeros(),
+    twos: @twos + twos,
+    odd_part_inverse: @odd_part_inverse *% odd_inverse(degree >> twos),
   }
 }

@@ -14,3 +14,13 @@ pub fn low_bits(word: u64, count: Int) -> u64 {
 
   if count == max_width { word } else { word & ((1 << count) - 1) }
 }
+
+// Returns the word whose product with this odd one wraps around to 1.
+pub fn odd_inverse(odd: u64) -> u64 {
+  require odd % 2 == 1
+
+  // Newton's method. Each pass doubles the number of low bits that are right, from 1 up to 64.
+  var inverse: u64 = 1
+  for _ in 0..6 { inverse *%= 2 -% odd *% inverse }
+  inverse
+}
