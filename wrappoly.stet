@@ -6,6 +6,7 @@
 pub module
 
 import ./core/factorials { max_size }
+import ./core/reversing
 import ./core/short_form { interpolate, reduce }
 import ./core/terms
 import ./core/words { low_bits, minus_one }
@@ -91,6 +92,9 @@ pub fn Polynomial.separating_input(self, other: Polynomial) -> u64? {
 
   none
 }
+
+// Whether it visits every value exactly once. This takes two passes over the coefficients.
+pub fn Polynomial.is_reversible(self) -> Bool { reversing.is_reversible(@coefficients) }
 
 fn reduced(width: Width, take coefficients: List<u64>) -> Polynomial {
   Polynomial { width, coefficients: reduce(width, coefficients) }

@@ -7,6 +7,17 @@ pub fn evaluate(terms: [u64], x: u64) -> u64 {
   total
 }
 
+// Returns the value at x, and the derivative there.
+pub fn value_and_slope(terms: [u64], x: u64) -> (u64, u64) {
+  var value: u64 = 0, slope: u64 = 0
+  for term in reverse terms {
+    slope = slope *% x +% value
+    value = value *% x +% term
+  }
+
+  (value, slope)
+}
+
 // Adds factor * x^shift * source to the target.
 pub fn add_multiple(edit target: [u64], source: [u64], factor: u64, shift: Size = 0) {
   require source.size <= target.size - shift

@@ -34,3 +34,7 @@ pub fn random_words(seed: u64, count: Size) -> List<u64> {
   var rng = random.new(seed)
   List.filled_by(count, _ => rng.next())
 }
+
+pub fn visits_every_value(width: Narrow, coefficients: [u64]) -> Bool {
+  outputs(width, coefficients).sorted() == inputs(width)
+}
