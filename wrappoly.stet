@@ -96,6 +96,16 @@ pub fn Polynomial.separating_input(self, other: Polynomial) -> u64? {
 // Whether it visits every value exactly once. This takes two passes over the coefficients.
 pub fn Polynomial.is_reversible(self) -> Bool { reversing.is_reversible(@coefficients) }
 
+// Returns the polynomial that undoes this one, or none if it isn't reversible. Composing the two,
+// in either order, gives `Polynomial.identity(width)`.
+pub fn Polynomial.inverse(self) -> Polynomial? {
+  if not @is_reversible() { return none }
+
+  // The inverse is a polynomial too, so a few of its values settle it.
+  values = List.filled_by(max_size(@width), y => reversing.preimage(@width, @coefficients, u64(y)))
+  Polynomial { width: @width, coefficients: interpolate(@width, values) }
+}
+
 fn reduced(width: Width, take coefficients: List<u64>) -> Polynomial {
   Polynomial { width, coefficients: reduce(width, coefficients) }
 }

@@ -1,6 +1,7 @@
-// Deciding whether a polynomial can be run backward.
+// Deciding whether a polynomial can be run backward, and doing so.
 
-import ./terms { value_and_slope }
+import ./terms { evaluate, value_and_slope }
+import ./words { Width, odd_inverse }
 
 // Whether a short form visits every value once. This is Rivest's test: the lowest bit of the output
 // has to follow that of the input, and the slope has to be odd, so that flipping any higher bit of
@@ -13,4 +14,17 @@ pub fn is_reversible(terms: [u64]) -> Bool {
   (even_value, even_slope) = value_and_slope(terms, 0)
   (odd_value, odd_slope) = value_and_slope(terms, 1)
   even_value % 2 != odd_value % 2 and even_slope % 2 == 1 and odd_slope % 2 == 1
+}
+
+// Returns an input at which a reversible polynomial gives the target, in their low `width` bits.
+pub fn preimage(width: Width, terms: [u64], target: u64) -> u64 {
+  // The lowest bit is read off. Then each pass of Newton's method doubles the bits that are right.
+  var x = (target -% evaluate(terms, 0)) % 2, right_bits = 1
+  while right_bits < width {
+    (value, slope) = value_and_slope(terms, x)
+    x -%= (value -% target) *% odd_inverse(slope)
+    right_bits *= 2
+  }
+
+  x
 }

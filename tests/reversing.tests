@@ -29,3 +29,60 @@ test "the decision is right for every function of up to 3 bits" {
     expect is_reversible(width, coefficients) == model.visits_every_value(width, coefficients)
   }
 }
+
+fn inverse(width: Width, coefficients: [u64]) -> List<u64>? {
+  Polynomial(width, coefficients).inverse()?.coefficients
+}
+
+test inverse {
+  1, [1, 0, 1]     => [1, 1]
+  8, [1, 3]        => [85, 171]
+  32, [0, 1664525] => [0, 4276115653]
+  8, [0, 1, 16]    => [0, 129, 112]  // x - 16x^2
+  8, [0, 1, 1]     => none
+  64, []           => none
+}
+
+fn check_against_every_input(width: Narrow, coefficients: [u64]) {
+  undo = Polynomial(width, coefficients).inverse()
+  expect (undo is not none) == model.visits_every_value(width, coefficients)
+  if undo is some(q) {
+    expect model.outputs(width, coefficients).map(y => q.evaluate(y)) == model.inputs(width)
+  }
+}
+
+test "an inverse undoes every input" (width: Narrow, coefficients: [u64]) {
+  check_against_every_input(width, coefficients)
+}
+
+test "every reversible function of up to 3 bits has its inverse" {
+  (width, size) = each((1, 6), (2, 5), (3, 4))
+  for coefficients in model.all_lists(width, size) {
+    check_against_every_input(width, coefficients)
+  }
+}
+
+// Rivest's rule, as he gave it: the coefficient of x is odd, those of x^2, x^4… have an even sum,
+// and so do those of x^3, x^5….
+fn random_permutation(seed: u64, size: Size) -> List<u64> {
+  var coefficients = model.random_words(seed, size)
+  coefficients[1] |= 1
+  for k in 2..min(size, 4) {
+    var total: u64 = 0
+    for at in k..size by 2 { total +%= coefficients[at] }
+    coefficients[k] ^= total & 1
+  }
+
+  coefficients
+}
+
+test "a polynomial and its inverse compose to the identity at every width" (seed: u64, extra: u8) {
+  for width in 1..=64 {
+    coefficients = random_permutation(seed, 2 + extra % 80)
+    p = Polynomial(width, coefficients)
+    q = try p.inverse()
+    expect p.compose(q) == Polynomial.identity(width) and q.compose(p) == Polynomial.identity(width)
+    expect q.evaluate(model.value(width, coefficients, seed)) == model.wrapped(width, seed)
+    expect q.inverse() == p
+  }
+}
