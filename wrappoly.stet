@@ -23,6 +23,18 @@ pub type Polynomial {
 
 pub Polynomial is Equal
 
+// Prints the short form, highest power first, as in "2x^2 + x + 7".
+pub Polynomial is Shown {
+  fn text(self) -> Text {
+    var parts = List<Text>()
+    for power, coefficient in reverse @coefficients {
+      if coefficient != 0 { parts.push(term_text(coefficient, power)) }
+    }
+
+    if parts.is_empty() { "0" } else { parts.join(" + ") }
+  }
+}
+
 // Builds a polynomial from any number of coefficients, with the constant term first. They wrap
 // around at the width.
 pub fn Polynomial.new(width: Width, coefficients: [u64]) -> Polynomial {
@@ -108,4 +120,10 @@ pub fn Polynomial.inverse(self) -> Polynomial? {
 
 fn reduced(width: Width, take coefficients: List<u64>) -> Polynomial {
   Polynomial { width, coefficients: reduce(width, coefficients) }
+}
+
+fn term_text(coefficient: u64, power: Int) -> Text {
+  if power == 0 { return "{coefficient}" }
+  variable = if power == 1 { "x" } else { "x^{power}" }
+  if coefficient == 1 { variable } else { "{coefficient}{variable}" }
 }
