@@ -10,6 +10,8 @@ import ./core/reversing
 import ./core/short_form { interpolate, reduce }
 import ./core/terms
 import ./core/words { low_bits, minus_one }
+import ./theory/divisibility { wrapped, wraps_alike_in_fewer_bits }
+import ./theory/formulas { value }
 
 // A number of bits, from 1 to 64.
 pub type Width = words.Width
@@ -46,14 +48,18 @@ pub fn Polynomial.from_signed(width: Width, coefficients: [Int]) -> Polynomial {
   Polynomial(width, coefficients.map(coefficient => u64.wrap(coefficient)))
 }
 
-pub fn Polynomial.constant(width: Width, value: u64) -> Polynomial { Polynomial(width, [value]) }
+pub fn Polynomial.constant(width: Width, n: u64) -> Polynomial { Polynomial(width, [n]) }
 
 // The polynomial x.
 pub fn Polynomial.identity(width: Width) -> Polynomial { Polynomial(width, [0, 1]) }
 
 // Returns the value at x, which is below 2^width. An x that's too wide wraps around.
 pub fn Polynomial.evaluate(self, x: u64) -> u64 {
-  low_bits(terms.evaluate(@coefficients, x), @width)
+  claim result == wrapped(@width, value(@coefficients, x))
+
+  total = terms.evaluate(@coefficients, x)
+  proof wraps_alike_in_fewer_bits(@width, total, value(@coefficients, x))
+  low_bits(total, @width)
 }
 
 // Returns the lowest degree of any polynomial that computes this function, or none for zero.

@@ -1,21 +1,32 @@
 // Arithmetic modulo 2^64 on plain lists of coefficients, in which item k multiplies x^k. Nothing
 // here knows about widths, or reduces a list.
 
+import ../theory/divisibility { congruent, congruent_to_itself, multiply_add_wraps }
+import ../theory/formulas { value }
+
 pub fn evaluate(terms: [u64], x: u64) -> u64 {
+  claim congruent(64, result, value(terms, x))
+
   var total: u64 = 0
-  for term in reverse terms { total = total *% x +% term }
+  for at, term in reverse terms {
+    invariant congruent(64, total, value(terms[at..], x))
+
+    proof multiply_add_wraps(total, x, term, value(terms[at + 1..], x), term)
+    total = total *% x +% term
+  }
+
   total
 }
 
 // Returns the value at x, and the derivative there.
 pub fn value_and_slope(terms: [u64], x: u64) -> (u64, u64) {
-  var value: u64 = 0, slope: u64 = 0
+  var total: u64 = 0, slope: u64 = 0
   for term in reverse terms {
-    slope = slope *% x +% value
-    value = value *% x +% term
+    slope = slope *% x +% total
+    total = total *% x +% term
   }
 
-  (value, slope)
+  (total, slope)
 }
 
 // Adds factor * x^shift * source to the target.

@@ -3,6 +3,8 @@
 // Every width is worked out in a u64. The low bits of a sum or a product depend only on the low
 // bits of its operands, so it's enough to drop the high bits at the end.
 
+import ../theory/divisibility { wrapped }
+
 pub const max_width = 64
 pub const minus_one: u64 = 0xffff_ffff_ffff_ffff
 
@@ -11,6 +13,7 @@ pub type Width = Int where 1 <= it <= max_width
 // Returns the word modulo 2^count.
 pub fn low_bits(word: u64, count: Int) -> u64 {
   require 0 <= count <= max_width
+  claim result == wrapped(count, word)
 
   if count == max_width { word } else { word & ((1 << count) - 1) }
 }

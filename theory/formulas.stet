@@ -1,0 +1,111 @@
+// Polynomials over the unbounded integers, as lists in which item k multiplies x^k.
+
+import ./divisibility { congruent, congruent_to_itself, divides, divides_sum }
+
+// The exact value at x, with no wrapping.
+pub spec fn value(terms: [Int], x: Int) -> Int {
+  if terms.size == 0 { 0 } else { terms[0] + x * value(terms[1..], x) }
+}
+
+pub spec fn coefficient(terms: [Int], k: Int) -> Int {
+  if 0 <= k < terms.size { terms[k] } else { 0 }
+}
+
+pub proof fn value_of_congruent_inputs(bits: Int, terms: [Int], x: Int, y: Int) {
+  require congruent(bits, x, y)
+  claim congruent(bits, value(terms, x), value(terms, y))
+
+  if terms.size == 0 {
+    congruent_to_itself(bits, 0)
+  } else {
+    value_of_congruent_inputs(bits, terms[1..], x, y)
+    divides_sum(
+      1 << bits,
+      x,
+      value(terms[1..], x) - value(terms[1..], y),
+      value(terms[1..], y),
+      x - y,
+    )
+  }
+}
+
+pub spec fn tail(terms: [Int]) -> [Int] {
+  claim result.size == max(terms.size - 1, 0)
+
+  if terms.size == 0 { terms } else { terms[1..] }
+}
+
+pub proof fn value_by_tail(terms: [Int], x: Int) {
+  claim value(terms, x) == coefficient(terms, 0) + x * value(tail(terms), x)
+}
+
+// Whether each coefficient of the total is congruent to that of base + factor * x^shift * added.
+pub spec fn is_sum(
+  bits: Int,
+  total: [Int],
+  base: [Int],
+  added: [Int],
+  factor: Int,
+  shift: Int,
+) -> Bool {
+  every k in 0..max(max(total.size, base.size), added.size + shift) {
+    congruent(
+      bits,
+      coefficient(total, k),
+      coefficient(base, k) + factor * coefficient(added, k - shift),
+    )
+  }
+}
+
+pub proof fn value_of_sum(
+  bits: Int,
+  total: [Int],
+  base: [Int],
+  added: [Int],
+  factor: Int,
+  shift: Int,
+  x: Int,
+) {
+  require bits >= 0, shift >= 0, is_sum(bits, total, base, added, factor, shift)
+  decreases total.size + base.size + added.size + shift
+  claim congruent(bits, value(total, x), value(base, x) + factor * x.power(shift) * value(added, x))
+
+  if total.size + base.size + added.size + shift == 0 {
+    congruent_to_itself(bits, 0)
+    return
+  }
+
+  rest = if shift == 0 { tail(added) } else { added }
+  less = max(shift - 1, 0)
+  prove every k in 0..max(max(tail(total).size, tail(base).size), rest.size + less) {
+    congruent(
+      bits,
+      coefficient(tail(total), k),
+      coefficient(tail(base), k) + factor * coefficient(rest, k - less),
+    )
+  } by {
+    prove congruent(
+      bits,
+      coefficient(total, k + 1),
+      coefficient(base, k + 1) + factor * coefficient(added, k + 1 - shift),
+    )
+    prove coefficient(rest, k - less) == coefficient(added, k + 1 - shift)
+  }
+
+  value_of_sum(bits, tail(total), tail(base), rest, factor, less, x)
+  value_by_tail(total, x)
+  value_by_tail(base, x)
+  value_by_tail(added, x)
+  prove x.power(shift) * value(added, x)
+      == coefficient(added, -shift) + x * x.power(less) * value(rest, x) by {
+    cases shift == 0
+  }
+
+  divides_sum(
+    1 << bits,
+    1,
+    coefficient(total, 0) - (coefficient(base, 0) + factor * coefficient(added, -shift)),
+    x,
+    value(tail(total), x) - (value(tail(base), x) + factor * x.power(less) * value(rest, x)),
+  )
+}
