@@ -109,3 +109,27 @@ pub proof fn value_of_sum(
     value(tail(total), x) - (value(tail(base), x) + factor * x.power(less) * value(rest, x)),
   )
 }
+
+pub proof fn value_by_last(terms: [Int], x: Int) {
+  require terms.size > 0
+
+  spec last = terms.size - 1
+  claim value(terms, x) == value(terms[..last], x) + terms[last] * x.power(last)
+  if last > 0 {
+    value_by_last(terms[1..], x)
+    prove terms[1..][..last - 1] == terms[..last][1..]
+  }
+}
+
+pub proof fn high_zeros_add_nothing(long: [Int], short: [Int]) {
+  require short.size <= long.size, every k in 0..long.size { long[k] == coefficient(short, k) }
+  claim every x: u64 { value(long, x) == value(short, x) }
+
+  if long.size > 0 {
+    high_zeros_add_nothing(long[1..], tail(short))
+    prove every x: u64 { value(long, x) == value(short, x) } by {
+      value_by_tail(short, x)
+      value_by_tail(long, x)
+    }
+  }
+}
