@@ -3,6 +3,11 @@
 // A product of k consecutive integers is a multiple of k!. So if k! has t factors of two, then
 // 2^(width - t) times the falling power of degree k is zero for every input.
 
+part proofs/factorials
+
+import ../theory/divisibility { congruent, divides }
+import ../theory/falling { factorial, falling }
+import ../theory/formulas { value }
 import ./terms
 import ./words { Width, odd_inverse }
 
@@ -19,6 +24,10 @@ pub type FallingPower {
   // The inverse, modulo 2^64, of what's left of that factorial without its twos.
   pub readonly odd_part_inverse: u64,
 }
+  claim @terms.last() == 1
+  claim every x: u64 { congruent(64, value(@terms, x), falling(x, @terms.size - 1)) }
+  claim @twos >= 0 and divides(1 << @twos, factorial(@terms.size - 1))
+  claim congruent(64, factorial(@terms.size - 1) * @odd_part_inverse, 1 << @twos)
 
 // Item k has degree k.
 pub const falling_powers: List<FallingPower> = all_falling_powers()
@@ -30,17 +39,28 @@ pub fn max_size(width: Width) -> Size {
 }
 
 fn all_falling_powers() -> List<FallingPower> {
+  claim result.size == max_degree + 1 and every k, power in result { power.terms.size == k + 1 }
+
+  proof divisibility.divides_multiple(1, 1)
   var powers: List<FallingPower> = [FallingPower { terms: [1], twos: 0, odd_part_inverse: 1 }]
   for degree in 0..max_degree { powers.push(powers[degree].next()) }
   powers
 }
 
 fn FallingPower.next(self) -> FallingPower {
+  require @terms.size <= max_degree
+  claim result.terms.size == @terms.size + 1
+
   degree = u64(@terms.size)
+  next_terms = terms.product(@terms, [0 -% (degree - 1), 1])
+  proof next_falling_values(next_terms, @terms, degree - 1)
+
   twos = degree.trailing_zeros()
+  inverse = odd_inverse(degree >> twos)
+  proof next_factorial(self, twos, degree >> twos, inverse)
   FallingPower {
-    terms: terms.product(@terms, [1 -% degree, 1]),
+    terms: next_terms,
     twos: @twos + twos,
-    odd_part_inverse: @odd_part_inverse *% odd_inverse(degree >> twos),
+    odd_part_inverse: @odd_part_inverse *% inverse,
   }
 }

@@ -153,3 +153,25 @@ pub proof fn wraps_alike_in_fewer_bits(bits: Int, a: Int, b: Int) {
   congruent_in_fewer_bits(64, bits, a, b)
   congruent_wraps_alike(bits, a, b)
 }
+
+pub proof fn words_wrap(a: u64, b: u64) {
+  claim congruent(64, a -% b, a - b) and congruent(64, a *% b, a * b)
+
+  unfold divides(1 << 64, (a -% b) - (a - b))
+  unfold divides(1 << 64, (a *% b) - a * b)
+}
+
+pub proof fn twos_add_up(i: Int, a: Int, j: Int, b: Int, bits: Int) {
+  require congruent(i, a, 0), congruent(j, b, 0), 0 <= bits <= i + j
+  claim congruent(bits, a * b, 0)
+
+  divides_product(1 << i, a, 1 << j, b)
+  prove 1 << (i + j) == (1 << i) * (1 << j)
+  congruent_in_fewer_bits(i + j, bits, a * b, 0)
+}
+
+pub proof fn one_bit_is_parity(a: Int, b: Int) {
+  claim congruent(1, a, b) == ((a - b) % 2 == 0)
+
+  unfold divides(2, a - b)
+}
