@@ -40,6 +40,9 @@ pub Polynomial is Shown {
 // Builds a polynomial from any number of coefficients, with the constant term first. They wrap
 // around at the width.
 pub fn Polynomial.new(width: Width, coefficients: [u64]) -> Polynomial {
+  claim result.width == width and result.coefficients.size <= coefficients.size
+  claim every x: u64 { result.evaluate(x) == wrapped(width, value(coefficients, x)) }
+
   reduced(width, coefficients)
 }
 
@@ -125,7 +128,19 @@ pub fn Polynomial.inverse(self) -> Polynomial? {
 }
 
 fn reduced(width: Width, take coefficients: List<u64>) -> Polynomial {
-  Polynomial { width, coefficients: reduce(width, coefficients) }
+  claim result.width == width and result.coefficients.size <= (old coefficients).size
+  claim every x: u64 {
+    result.evaluate(x) == wrapped(width, value(old coefficients, x))
+  }
+
+  short = reduce(width, coefficients)
+  prove every x: u64 {
+    wrapped(width, value(short, x)) == wrapped(width, value(old coefficients, x))
+  } by {
+    divisibility.congruent_wraps_alike(width, value(short, x), value(old coefficients, x))
+  }
+
+  Polynomial { width, coefficients: short }
 }
 
 fn term_text(coefficient: u64, power: Int) -> Text {

@@ -24,13 +24,26 @@ pub type FallingPower {
   // The inverse, modulo 2^64, of what's left of that factorial without its twos.
   pub readonly odd_part_inverse: u64,
 }
-  claim @terms.last() == 1
-  claim every x: u64 { congruent(64, value(@terms, x), falling(x, @terms.size - 1)) }
-  claim @twos >= 0 and divides(1 << @twos, factorial(@terms.size - 1))
-  claim congruent(64, factorial(@terms.size - 1) * @odd_part_inverse, 1 << @twos)
 
-// Item k has degree k.
-pub const falling_powers: List<FallingPower> = all_falling_powers()
+// Whether the fields hold what their comments say.
+pub spec fn FallingPower.is_right(self) -> Bool {
+  degree = @terms.size - 1
+  @terms.last() == 1
+    and (every x: u64 { congruent(64, value(@terms, x), falling(x, degree)) })
+    and @twos >= 0
+    and divides(1 << @twos, factorial(degree))
+    and congruent(64, factorial(degree) * @odd_part_inverse, 1 << @twos)
+}
+
+const falling_powers: List<FallingPower> = all_falling_powers()
+
+pub fn falling_power(degree: Int) -> read FallingPower {
+  require 0 <= degree <= max_degree
+  claim result.terms.size == degree + 1 and result.is_right()
+
+  proof row_is_right(degree)
+  falling_powers[degree]
+}
 
 // Returns the first n whose factorial is a multiple of 2^width. A short form has at most n
 // coefficients, and a polynomial's values at the first n inputs settle all its others.
@@ -39,28 +52,17 @@ pub fn max_size(width: Width) -> Size {
 }
 
 fn all_falling_powers() -> List<FallingPower> {
-  claim result.size == max_degree + 1 and every k, power in result { power.terms.size == k + 1 }
-
-  proof divisibility.divides_multiple(1, 1)
   var powers: List<FallingPower> = [FallingPower { terms: [1], twos: 0, odd_part_inverse: 1 }]
   for degree in 0..max_degree { powers.push(powers[degree].next()) }
   powers
 }
 
 fn FallingPower.next(self) -> FallingPower {
-  require @terms.size <= max_degree
-  claim result.terms.size == @terms.size + 1
-
   degree = u64(@terms.size)
-  next_terms = terms.product(@terms, [0 -% (degree - 1), 1])
-  proof next_falling_values(next_terms, @terms, degree - 1)
-
   twos = degree.trailing_zeros()
-  inverse = odd_inverse(degree >> twos)
-  proof next_factorial(self, twos, degree >> twos, inverse)
   FallingPower {
-    terms: next_terms,
+    terms: terms.product(@terms, [1 -% degree, 1]),
     twos: @twos + twos,
-    odd_part_inverse: @odd_part_inverse *% inverse,
+    odd_part_inverse: @odd_part_inverse *% odd_inverse(degree >> twos),
   }
 }

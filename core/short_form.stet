@@ -3,26 +3,61 @@
 // If k! has t factors of two, the coefficient of x^k is below 2^(width - t), and it's 0 once t
 // reaches the width. The last coefficient in the list isn't 0.
 
-import ./factorials { falling_powers, max_degree, max_size }
-import ./terms { add_multiple, evaluate }
+part proofs/short_form
+
+import ../theory/divisibility { congruent, wrapped }
+import ../theory/falling as products { factorial, falling }
+import ../theory/formulas { agree, value }
+import ./factorials { FallingPower, falling_power, max_degree, max_size }
+import ./terms { add_multiple, evaluate, has_added_values }
 import ./words { Width, low_bits }
+
+// How many bits the coefficient of x^k has.
+pub spec fn coefficient_bits(width: Width, k: Int) -> Int {
+  require k >= 0
+
+  max(width - falling_power(min(k, max_degree)).twos, 0)
+}
+
+pub spec fn is_short(width: Width, terms: [u64]) -> Bool {
+  terms.last() != 0 and every k, term in terms { term < 1 << coefficient_bits(width, k) }
+}
 
 // Returns the short form of the function that these coefficients compute.
 pub fn reduce(width: Width, take terms: List<u64>) -> List<u64> {
+  claim is_short(width, result) and agree(width, result, old terms)
+  claim result.size <= (old terms).size
+
   // Each pass subtracts a polynomial that's zero for every input. That disturbs the lower terms,
   // so the highest goes first.
   for at in reverse 0..terms.size {
+    invariant agree(width, terms, old terms)
+    invariant every k in at..terms.size { terms[k] < 1 << coefficient_bits(width, k) }
+
     degree = min(at, max_degree)
-    falling = falling_powers[degree]
-    excess = terms[at] - low_bits(terms[at], max(width - falling.twos, 0))
-    if excess != 0 {
-      add_multiple(edit terms, falling.terms, 0 -% excess, at - degree)
-    }
+    power = falling_power(degree)
+    excess = terms[at] - low_bits(terms[at], max(width - power.twos, 0))
+    if excess == 0 { continue }
+
+    spec before = terms
+    add_multiple(edit terms, power.terms, 0 -% excess, at - degree)
+    prove terms[at] == before[at] - excess
+    proof removing_excess_keeps_values(
+      width,
+      terms,
+      before,
+      old terms,
+      power,
+      before[at],
+      excess,
+      at - degree,
+    )
   }
 
   // This copies, so that the result doesn't hold on to the memory of a long input.
   var size = terms.size
   while size > 0 and terms[size - 1] == 0 { size -= 1 }
+  proof formulas.high_zeros_add_nothing(terms, terms[..size])
   copy terms[..size]
 }
 
@@ -35,10 +70,10 @@ pub fn interpolate(width: Width, values: [u64]) -> List<u64> {
   // k without spoiling those before it. Since the values come from a polynomial, the gap to be
   // mended is a multiple of k!, and the shift drops only zeros.
   var terms = List.filled(values.size, u64(0))
-  for k, value in values {
-    falling = falling_powers[k]
-    gap = value -% evaluate(terms[..k], u64(k))
-    add_multiple(edit terms, falling.terms, (gap >> falling.twos) *% falling.odd_part_inverse)
+  for k, wanted in values {
+    power = falling_power(k)
+    gap = wanted -% evaluate(terms[..k], u64(k))
+    add_multiple(edit terms, power.terms, (gap >> power.twos) *% power.odd_part_inverse)
   }
 
   reduce(width, terms)

@@ -56,9 +56,6 @@ pub fn sum(left: [u64], right: [u64], factor: u64) -> List<u64> {
 
 pub fn product(left: [u64], right: [u64]) -> List<u64> {
   claim is_product(result, left, right)
-  claim if left.last() is some(a) and right.last() is some(b) {
-    result.size == left.size + right.size - 1 and result.last() == a *% b
-  }
 
   if left.is_empty() or right.is_empty() { return [] }
 
@@ -66,8 +63,6 @@ pub fn product(left: [u64], right: [u64]) -> List<u64> {
   proof formulas.high_zeros_add_nothing(terms, [])
   for shift, factor in left {
     invariant is_product(terms, left[..shift], right)
-    invariant terms[terms.size - 1]
-      == if shift < left.size { 0 } else { left[shift - 1] *% right[right.size - 1] }
 
     spec before = terms
     add_multiple(edit terms, right, factor, shift)

@@ -133,3 +133,8 @@ pub proof fn high_zeros_add_nothing(long: [Int], short: [Int]) {
     }
   }
 }
+
+// Whether the two compute the same function at this width.
+pub spec fn agree(bits: Int, a: [Int], b: [Int]) -> Bool {
+  every x: u64 { congruent(bits, value(a, x), value(b, x)) }
+}

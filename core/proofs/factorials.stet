@@ -1,54 +1,67 @@
+// The prover reads the table's finished values, so nothing here relies on the code that built it.
+
 part of factorials
 
-proof fn next_falling_values(next: [u64], previous: [u64], root: u64) {
-  require every x: u64 { congruent(64, value(previous, x), falling(x, root)) }
-  require terms.is_product(next, previous, [0 -% root, 1])
-  claim every x: u64 { congruent(64, value(next, x), falling(x, root + 1)) }
-
-  prove every x: u64 { congruent(64, value(next, x), falling(x, root + 1)) } by {
-    factor = (0 -% root) + x
-    prove value([0 -% root, 1], x) == factor by { unfold value([0 -% root, 1], x) 3 }
-    divisibility.words_wrap(0, root)
-    prove congruent(64, factor, x - root)
-    divisibility.congruent_arithmetic(64, value(previous, x), falling(x, root), factor, x - root)
-    divisibility.congruent_in_turn(
-      64,
-      value(next, x),
-      value(previous, x) * factor,
-      falling(x, root + 1),
+proof fn each_row_follows_from_the_last() {
+  claim every k in 0..max_degree {
+    terms.has_added_terms(
+      falling_powers[k + 1].terms,
+      [u64(0)] + falling_powers[k].terms,
+      falling_powers[k].terms,
+      0 -% u64(k),
+      0,
     )
   }
 }
 
-proof fn next_factorial(previous: FallingPower, twos: Int, odd: u64, inverse: u64) {
-  spec degree = previous.terms.size
+proof fn each_row_has_its_factorial() {
+  claim falling_powers.size == max_degree + 1
+  claim every k, power in falling_powers {
+    power.terms.size == k + 1
+      and power.terms[k] == 1
+      and power.twos >= 0
+      and factorial(k) % (1 << power.twos) == 0
+      and (factorial(k) * power.odd_part_inverse - (1 << power.twos)) % (1 << 64) == 0
+  }
+}
 
-  require twos >= 0, degree == odd * (1 << twos), congruent(64, odd * inverse, 1)
+proof fn row_is_a_falling_power(k: Int, x: u64) {
+  require 0 <= k <= max_degree
+  claim congruent(64, value(falling_powers[k].terms, x), falling(x, k))
 
-  claim divides(1 << (previous.twos + twos), factorial(degree))
-  claim congruent(
+  if k == 0 {
+    prove falling_powers[0].terms == [1]
+    return
+  }
+
+  row = falling_powers[k].terms
+  last = falling_powers[k - 1].terms
+  root = u64(k - 1)
+  row_is_a_falling_power(k - 1, x)
+  each_row_follows_from_the_last()
+  terms.adding_terms_adds_values(row, [u64(0)] + last, last, 0 -% root, 0)
+  prove value([u64(0)] + last, x) == x * value(last, x) by { prove ([u64(0)] + last)[1..] == last }
+  prove congruent(64, value(row, x), value(last, x) * (x + (0 -% root)))
+  divisibility.words_wrap(0, root)
+  divisibility.congruent_arithmetic(64, value(last, x), falling(x, root), x + (0 -% root), x - root)
+  divisibility.congruent_in_turn(
     64,
-    factorial(degree) * (previous.odd_part_inverse *% inverse),
-    1 << (previous.twos + twos),
+    value(row, x),
+    value(last, x) * (x + (0 -% root)),
+    falling(x, k),
   )
+}
 
-  earlier = factorial(degree - 1)
-  divisibility.divides_multiple(1 << twos, odd)
-  divisibility.twos_add_up(previous.twos, earlier, twos, degree, previous.twos + twos)
-  divisibility.words_wrap(previous.odd_part_inverse, inverse)
-  divisibility.congruent_arithmetic(
-    64,
-    earlier * previous.odd_part_inverse,
-    1 << previous.twos,
-    odd * inverse,
-    1,
-  )
-  prove 1 << (previous.twos + twos) == (1 << previous.twos) * (1 << twos)
-  divisibility.divides_sum(
-    1 << 64,
-    factorial(degree),
-    (previous.odd_part_inverse *% inverse) - previous.odd_part_inverse * inverse,
-    1 << twos,
-    earlier * previous.odd_part_inverse * (odd * inverse) - (1 << previous.twos),
-  )
+proof fn row_is_right(k: Int) {
+  require 0 <= k <= max_degree
+  claim falling_powers[k].terms.size == k + 1 and falling_powers[k].is_right()
+
+  power = falling_powers[k]
+  each_row_has_its_factorial()
+  prove every x: u64 { congruent(64, value(power.terms, x), falling(x, k)) } by {
+    row_is_a_falling_power(k, x)
+  }
+
+  unfold divides(1 << power.twos, factorial(k))
+  unfold divides(1 << 64, factorial(k) * power.odd_part_inverse - (1 << power.twos))
 }

@@ -1,6 +1,6 @@
 part of terms
 
-proof fn adding_terms_adds_values(
+pub proof fn adding_terms_adds_values(
   after: [u64],
   before: [u64],
   source: [u64],
