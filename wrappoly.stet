@@ -5,13 +5,15 @@
 
 pub module
 
+part proofs/wrappoly
+
 import ./core/factorials { max_size }
 import ./core/reversing
 import ./core/short_form { interpolate, reduce }
 import ./core/terms
 import ./core/words { low_bits, minus_one }
-import ./theory/divisibility { wrapped, wraps_alike_in_fewer_bits }
-import ./theory/formulas { value }
+import ./theory/divisibility { congruent, wrapped }
+import ./theory/formulas { agree, value }
 
 // A number of bits, from 1 to 64.
 pub type Width = words.Width
@@ -48,20 +50,33 @@ pub fn Polynomial.new(width: Width, coefficients: [u64]) -> Polynomial {
 
 // The same as `new`, for coefficients that may be negative.
 pub fn Polynomial.from_signed(width: Width, coefficients: [Int]) -> Polynomial {
-  Polynomial(width, coefficients.map(coefficient => u64.wrap(coefficient)))
+  claim result.width == width
+  claim every x: u64 { result.evaluate(x) == wrapped(width, value(coefficients, x)) }
+
+  unsigned = coefficients.map(coefficient => u64.wrap(coefficient))
+  proof unsigned_copy_agrees(width, unsigned, coefficients)
+  Polynomial(width, unsigned)
 }
 
-pub fn Polynomial.constant(width: Width, n: u64) -> Polynomial { Polynomial(width, [n]) }
+pub fn Polynomial.constant(width: Width, n: u64) -> Polynomial {
+  claim result.width == width and every x: u64 { result.evaluate(x) == wrapped(width, n) }
+
+  Polynomial(width, [n])
+}
 
 // The polynomial x.
-pub fn Polynomial.identity(width: Width) -> Polynomial { Polynomial(width, [0, 1]) }
+pub fn Polynomial.identity(width: Width) -> Polynomial {
+  claim result.width == width and every x: u64 { result.evaluate(x) == wrapped(width, x) }
+
+  Polynomial(width, [0, 1])
+}
 
 // Returns the value at x, which is below 2^width. An x that's too wide wraps around.
 pub fn Polynomial.evaluate(self, x: u64) -> u64 {
   claim result == wrapped(@width, value(@coefficients, x))
 
   total = terms.evaluate(@coefficients, x)
-  proof wraps_alike_in_fewer_bits(@width, total, value(@coefficients, x))
+  proof divisibility.wraps_alike_in_fewer_bits(@width, total, value(@coefficients, x))
   low_bits(total, @width)
 }
 
@@ -73,22 +88,40 @@ pub fn Polynomial.degree(self) -> Int? {
 // Returns the polynomial whose value is `self(x) + other(x)`.
 pub fn Polynomial.plus(self, other: Polynomial) -> Polynomial {
   require @width == other.width
+  claim result.width == @width
+  claim every x: u64 {
+    result.evaluate(x) == wrapped(@width, @evaluate(x) + other.evaluate(x))
+  }
 
-  reduced(@width, terms.sum(@coefficients, other.coefficients, 1))
+  total = terms.sum(@coefficients, other.coefficients, 1)
+  proof operands_may_wrap_everywhere(@width, @coefficients, other.coefficients, total)
+  reduced(@width, total)
 }
 
 // Returns the polynomial whose value is `self(x) - other(x)`.
 pub fn Polynomial.minus(self, other: Polynomial) -> Polynomial {
   require @width == other.width
+  claim result.width == @width
+  claim every x: u64 {
+    result.evaluate(x) == wrapped(@width, @evaluate(x) - other.evaluate(x))
+  }
 
-  reduced(@width, terms.sum(@coefficients, other.coefficients, minus_one))
+  total = terms.sum(@coefficients, other.coefficients, minus_one)
+  proof operands_may_wrap_everywhere(@width, @coefficients, other.coefficients, total)
+  reduced(@width, total)
 }
 
 // Returns the polynomial whose value is `self(x) * other(x)`.
 pub fn Polynomial.times(self, other: Polynomial) -> Polynomial {
   require @width == other.width
+  claim result.width == @width
+  claim every x: u64 {
+    result.evaluate(x) == wrapped(@width, @evaluate(x) * other.evaluate(x))
+  }
 
-  reduced(@width, terms.product(@coefficients, other.coefficients))
+  total = terms.product(@coefficients, other.coefficients)
+  proof operands_may_wrap_everywhere(@width, @coefficients, other.coefficients, total)
+  reduced(@width, total)
 }
 
 // Returns the polynomial whose value is `self(inner(x))`, so `inner` is applied first.
@@ -134,12 +167,7 @@ fn reduced(width: Width, take coefficients: List<u64>) -> Polynomial {
   }
 
   short = reduce(width, coefficients)
-  prove every x: u64 {
-    wrapped(width, value(short, x)) == wrapped(width, value(old coefficients, x))
-  } by {
-    divisibility.congruent_wraps_alike(width, value(short, x), value(old coefficients, x))
-  }
-
+  proof agreeing_is_wrapping_alike(width, short, old coefficients)
   Polynomial { width, coefficients: short }
 }
 

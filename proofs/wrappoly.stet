@@ -1,0 +1,68 @@
+// The steps from the core's facts about exact values to the public claims about `evaluate`.
+
+part of wrappoly
+
+proof fn agreeing_is_wrapping_alike(width: Width, a: [Int], b: [Int]) {
+  claim agree(width, a, b)
+    == every x: u64 { wrapped(width, value(a, x)) == wrapped(width, value(b, x)) }
+
+  prove every x: u64 {
+    congruent(width, value(a, x), value(b, x))
+      == (wrapped(width, value(a, x)) == wrapped(width, value(b, x)))
+  } by {
+    divisibility.congruent_wraps_alike(width, value(a, x), value(b, x))
+  }
+}
+
+proof fn unsigned_copy_agrees(width: Width, unsigned: [u64], signed: [Int]) {
+  require unsigned.size == signed.size, every k, n in signed { unsigned[k] == wrapped(64, n) }
+  claim every x: u64 {
+    wrapped(width, value(unsigned, x)) == wrapped(width, value(signed, x))
+  }
+
+  prove every k, n in signed { congruent(64, unsigned[k], n) } by {
+    divisibility.wrapping_is_congruent(64, n)
+  }
+
+  prove every x: u64 {
+    wrapped(width, value(unsigned, x)) == wrapped(width, value(signed, x))
+  } by {
+    formulas.value_of_sum(64, unsigned, signed, [], 0, 0, x)
+    divisibility.wraps_alike_in_fewer_bits(width, value(unsigned, x), value(signed, x))
+  }
+}
+
+// If the total is a sum, a difference or a product, wrapping its operands first doesn't change it.
+spec fn is_blind_to_wrapping(width: Width, a: Int, b: Int, total: Int) -> Bool {
+  (p, q, answer) = (wrapped(width, a), wrapped(width, b), wrapped(width, total))
+  (if congruent(64, total, a + b) { answer == wrapped(width, p + q) })
+    and (if congruent(64, total, a + minus_one * b) { answer == wrapped(width, p - q) })
+    and (if congruent(64, total, a * b) { answer == wrapped(width, p * q) })
+}
+
+proof fn operands_may_wrap(width: Width, a: Int, b: Int, total: Int) {
+  claim is_blind_to_wrapping(width, a, b, total)
+
+  (p, q) = (wrapped(width, a), wrapped(width, b))
+  divisibility.wrapping_is_congruent(width, a)
+  divisibility.wrapping_is_congruent(width, b)
+  divisibility.congruent_arithmetic(width, p, a, q, b)
+  divisibility.congruent_wraps_alike(width, p + q, a + b)
+  divisibility.congruent_wraps_alike(width, p - q, a - b)
+  divisibility.congruent_wraps_alike(width, p * q, a * b)
+  if congruent(64, total, a + b) { divisibility.wraps_alike_in_fewer_bits(width, total, a + b) }
+  if congruent(64, total, a * b) { divisibility.wraps_alike_in_fewer_bits(width, total, a * b) }
+  if congruent(64, total, a + minus_one * b) {
+    divisibility.divides_multiple(1 << 64, b)
+    divisibility.congruent_in_turn(64, total, a + minus_one * b, a - b)
+    divisibility.wraps_alike_in_fewer_bits(width, total, a - b)
+  }
+}
+
+proof fn operands_may_wrap_everywhere(width: Width, p: [u64], q: [u64], total: [u64]) {
+  claim every x: u64 {
+    is_blind_to_wrapping(width, value(p, x), value(q, x), value(total, x))
+  } by {
+    operands_may_wrap(width, value(p, x), value(q, x), value(total, x))
+  }
+}
