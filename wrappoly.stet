@@ -9,11 +9,12 @@ part proofs/wrappoly
 
 import ./core/factorials { max_size }
 import ./core/reversing
-import ./core/short_form { interpolate, reduce }
+import ./core/short_form { interpolate, is_short, reduce }
 import ./core/terms
 import ./core/words { low_bits, minus_one }
 import ./theory/divisibility { congruent, wrapped }
 import ./theory/formulas { agree, value }
+import ./theory/vanishing
 
 // A number of bits, from 1 to 64.
 pub type Width = words.Width
@@ -24,6 +25,7 @@ pub type Polynomial {
   // The short form, in which item k multiplies x^k. It's empty for the zero polynomial.
   pub readonly coefficients: List<u64>,
 }
+  claim is_short(@width, @coefficients)
 
 pub Polynomial is Equal
 
@@ -138,12 +140,22 @@ pub fn Polynomial.compose(self, inner: Polynomial) -> Polynomial {
 // Returns the smallest input on which the two differ, or none if they're equal.
 pub fn Polynomial.separating_input(self, other: Polynomial) -> u64? {
   require @width == other.width
+  claim (result is none) == (self == other)
+  claim if result is some(x) {
+    x < 1 << @width
+      and @evaluate(x) != other.evaluate(x)
+      and every earlier in 0..x { @evaluate(earlier) == other.evaluate(earlier) }
+  }
 
   // Polynomials with at most n coefficients that agree on the first n inputs agree on them all.
   for x in 0..max(@coefficients.size, other.coefficients.size) {
-    if @evaluate(u64(x)) != other.evaluate(u64(x)) { return u64(x) }
+    if @evaluate(u64(x)) != other.evaluate(u64(x)) {
+      proof first_difference_is_in_range(self, other, u64(x))
+      return u64(x)
+    }
   }
 
+  proof first_values_make_equal(self, other)
   none
 }
 

@@ -9,7 +9,7 @@ import ../theory/divisibility { congruent, divides }
 import ../theory/falling { factorial, falling }
 import ../theory/formulas { value }
 import ./terms
-import ./words { Width, odd_inverse }
+import ./words { Width, max_width, odd_inverse }
 
 // 66! is the first factorial that's a multiple of 2^64, so no width needs a higher falling power.
 pub const max_degree = 66
@@ -40,6 +40,7 @@ const falling_powers: List<FallingPower> = all_falling_powers()
 pub fn falling_power(degree: Int) -> read FallingPower {
   require 0 <= degree <= max_degree
   claim result.terms.size == degree + 1 and result.is_right()
+  claim if degree == max_degree { result.twos >= max_width }
 
   proof row_is_right(degree)
   falling_powers[degree]

@@ -7,7 +7,8 @@ part proofs/short_form
 
 import ../theory/divisibility { congruent, wrapped }
 import ../theory/falling as products { factorial, falling }
-import ../theory/formulas { agree, value }
+import ../theory/formulas { agree, coefficient, value }
+import ../theory/vanishing
 import ./factorials { FallingPower, falling_power, max_degree, max_size }
 import ./terms { add_multiple, evaluate, has_added_values }
 import ./words { Width, low_bits }
@@ -65,6 +66,7 @@ pub fn reduce(width: Width, take terms: List<u64>) -> List<u64> {
 // as many values as it has coefficients, or else `max_size(width)` of them.
 pub fn interpolate(width: Width, values: [u64]) -> List<u64> {
   require values.size <= max_size(width)
+  claim is_short(width, result)
 
   // The falling power of degree k is 0 below k, and k! at k. So a multiple of it mends the value at
   // k without spoiling those before it. Since the values come from a polynomial, the gap to be

@@ -66,3 +66,38 @@ proof fn operands_may_wrap_everywhere(width: Width, p: [u64], q: [u64], total: [
     operands_may_wrap(width, value(p, x), value(q, x), value(total, x))
   }
 }
+
+proof fn wide_inputs_wrap(p: Polynomial, x: u64) {
+  claim wrapped(p.width, x) <= x and p.evaluate(x) == p.evaluate(u64(wrapped(p.width, x)))
+
+  low = wrapped(p.width, x)
+  divisibility.wrapping_is_congruent(p.width, x)
+  formulas.value_of_congruent_inputs(p.width, p.coefficients, low, x)
+  divisibility.congruent_wraps_alike(p.width, value(p.coefficients, low), value(p.coefficients, x))
+}
+
+proof fn first_difference_is_in_range(p: Polynomial, q: Polynomial, x: u64) {
+  require p.width == q.width, p.evaluate(x) != q.evaluate(x)
+  require every earlier in 0..x { p.evaluate(earlier) == q.evaluate(earlier) }
+  claim x < 1 << p.width
+
+  wide_inputs_wrap(p, x)
+  wide_inputs_wrap(q, x)
+}
+
+proof fn first_values_make_equal(p: Polynomial, q: Polynomial) {
+  spec (a, b) = (p.coefficients, q.coefficients)
+
+  require p.width == q.width
+  require every x in 0..max(a.size, b.size) { p.evaluate(u64(x)) == q.evaluate(u64(x)) }
+
+  claim p == q
+
+  prove every x in 0..max(a.size, b.size) { congruent(p.width, value(a, x), value(b, x)) } by {
+    prove p.evaluate(u64(x)) == q.evaluate(u64(x))
+    divisibility.congruent_wraps_alike(p.width, value(a, x), value(b, x))
+  }
+
+  vanishing.first_values_settle_all(p.width, a, b, max(a.size, b.size))
+  short_form.short_form_is_unique(p.width, a, b)
+}

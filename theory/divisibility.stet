@@ -175,3 +175,14 @@ pub proof fn one_bit_is_parity(a: Int, b: Int) {
 
   unfold divides(2, a - b)
 }
+
+pub proof fn twos_cancel(bits: Int, twos: Int, n: Int) {
+  require 0 <= twos <= bits, congruent(bits, n * (1 << twos), 0)
+  claim congruent(bits - twos, n, 0)
+
+  divides_exactly(1 << bits, n * (1 << twos))
+  times = n * (1 << twos) / (1 << bits)
+  prove 1 << bits == (1 << (bits - twos)) * (1 << twos)
+  prove n == (1 << (bits - twos)) * times
+  divides_multiple(1 << (bits - twos), times)
+}

@@ -138,3 +138,25 @@ pub proof fn high_zeros_add_nothing(long: [Int], short: [Int]) {
 pub spec fn agree(bits: Int, a: [Int], b: [Int]) -> Bool {
   every x: u64 { congruent(bits, value(a, x), value(b, x)) }
 }
+
+// a + factor * b
+pub spec fn plus_multiple(a: [Int], b: [Int], factor: Int) -> [Int] {
+  decreases a.size + b.size
+  claim result.size == max(a.size, b.size)
+  claim every k, term in result { term == coefficient(a, k) + factor * coefficient(b, k) }
+
+  if a.size + b.size == 0 { return [] }
+  [coefficient(a, 0) + factor * coefficient(b, 0)] + plus_multiple(tail(a), tail(b), factor)
+}
+
+pub proof fn value_of_plus_multiple(a: [Int], b: [Int], factor: Int, x: Int) {
+  decreases a.size + b.size
+  claim value(plus_multiple(a, b, factor), x) == value(a, x) + factor * value(b, x)
+
+  if a.size + b.size > 0 {
+    value_of_plus_multiple(tail(a), tail(b), factor, x)
+    prove plus_multiple(a, b, factor)[1..] == plus_multiple(tail(a), tail(b), factor)
+    value_by_tail(a, x)
+    value_by_tail(b, x)
+  }
+}

@@ -61,3 +61,48 @@ proof fn removing_excess_keeps_values(
     divisibility.congruent_in_turn(width, value(after, x), value(before, x), value(original, x))
   }
 }
+
+// Two short forms of one function have the same coefficients, from the highest down to that of x^k.
+proof fn same_coefficients_from(width: Width, a: [u64], b: [u64], k: Int) {
+  spec size = max(a.size, b.size)
+
+  require is_short(width, a), is_short(width, b), agree(width, a, b), k >= 0
+  decreases max(size - k, 0)
+
+  claim every j in k..size { coefficient(a, j) == coefficient(b, j) }
+
+  if k >= size { return }
+  same_coefficients_from(width, a, b, k + 1)
+  bits = coefficient_bits(width, k)
+  prove 0 <= coefficient(a, k) < 1 << bits and 0 <= coefficient(b, k) < 1 << bits
+  if bits > 0 {
+    power = falling_power(k)
+    gap = coefficient(a, k) - coefficient(b, k)
+    vanishing.highest_difference_vanishes(width, a, b, k)
+    divisibility.congruent_in_fewer_bits(
+      64,
+      width,
+      factorial(k) * power.odd_part_inverse,
+      1 << power.twos,
+    )
+    divisibility.divides_sum(
+      1 << width,
+      power.odd_part_inverse,
+      factorial(k) * gap,
+      -gap,
+      factorial(k) * power.odd_part_inverse - (1 << power.twos),
+    )
+    divisibility.twos_cancel(width, power.twos, gap)
+    divisibility.close_and_congruent_is_equal(bits, coefficient(a, k), coefficient(b, k))
+  }
+}
+
+pub proof fn short_form_is_unique(width: Width, a: [u64], b: [u64]) {
+  require is_short(width, a), is_short(width, b), agree(width, a, b)
+  claim a == b
+
+  same_coefficients_from(width, a, b, 0)
+  prove coefficient(a, max(a.size, b.size) - 1) == coefficient(b, max(a.size, b.size) - 1)
+  prove a.size == b.size
+  prove every k in 0..a.size { a[k] == b[k] } by { prove coefficient(a, k) == coefficient(b, k) }
+}
