@@ -9,11 +9,11 @@ part proofs/wrappoly
 
 import ./core/factorials { max_size }
 import ./core/reversing
-import ./core/short_form { interpolate, is_short, reduce }
+import ./core/short_form { are_samples, interpolate, is_short, reduce }
 import ./core/terms
 import ./core/words { low_bits, minus_one }
 import ./theory/divisibility { congruent, wrapped }
-import ./theory/formulas { agree, value }
+import ./theory/formulas { Formula, agree, value }
 import ./theory/vanishing
 
 // A number of bits, from 1 to 64.
@@ -129,12 +129,16 @@ pub fn Polynomial.times(self, other: Polynomial) -> Polynomial {
 // Returns the polynomial whose value is `self(inner(x))`, so `inner` is applied first.
 pub fn Polynomial.compose(self, inner: Polynomial) -> Polynomial {
   require @width == inner.width
+  claim result.width == @width
+  claim every x: u64 { result.evaluate(x) == @evaluate(inner.evaluate(x)) }
 
   // Multiplied out, it could have thousands of terms. A few of its values say as much.
   expanded_size = max(@coefficients.size - 1, 0) * max(inner.coefficients.size - 1, 0) + 1
   count = min(expanded_size, max_size(@width))
   values = List.filled_by(count, x => @evaluate(inner.evaluate(u64(x))))
-  Polynomial { width: @width, coefficients: interpolate(@width, values) }
+  short = interpolate(@width, values)
+  proof samples_give_the_composition(self, inner, values, short)
+  Polynomial { width: @width, coefficients: short }
 }
 
 // Returns the smallest input on which the two differ, or none if they're equal.

@@ -49,7 +49,13 @@ pub fn falling_power(degree: Int) -> read FallingPower {
 // Returns the first n whose factorial is a multiple of 2^width. A short form has at most n
 // coefficients, and a polynomial's values at the first n inputs settle all its others.
 pub fn max_size(width: Width) -> Size {
-  falling_powers.partition_point(falling => falling.twos < width)
+  claim result <= max_degree and congruent(width, factorial(result), 0)
+  claim every k in 0..result { falling_power(k).twos < width }
+
+  proof twos_never_fall()
+  size = falling_powers.partition_point(power => power.twos < width)
+  proof factorial_wraps_to_zero(width, size)
+  size
 }
 
 fn all_falling_powers() -> List<FallingPower> {

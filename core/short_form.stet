@@ -7,8 +7,8 @@ part proofs/short_form
 
 import ../theory/divisibility { congruent, wrapped }
 import ../theory/falling as products { factorial, falling }
-import ../theory/formulas { agree, coefficient, value }
-import ../theory/vanishing
+import ../theory/formulas { Formula, agree, coefficient, value }
+import ../theory/vanishing { agree_below }
 import ./factorials { FallingPower, falling_power, max_degree, max_size }
 import ./terms { add_multiple, evaluate, has_added_values }
 import ./words { Width, low_bits }
@@ -62,21 +62,39 @@ pub fn reduce(width: Width, take terms: List<u64>) -> List<u64> {
   copy terms[..size]
 }
 
-// Returns the short form of a polynomial, given its values at 0, 1, 2 and so on. There have to be
-// as many values as it has coefficients, or else `max_size(width)` of them.
+// Whether these are the source's values at 0, 1, 2 and so on, and there are enough to settle it.
+pub spec fn are_samples(width: Width, values: [u64], source: [Int]) -> Bool {
+  (values.size >= source.size or values.size == max_size(width))
+    and every k, sample in values { congruent(width, sample, value(source, k)) }
+}
+
+// Returns the short form of a polynomial, given samples of it.
 pub fn interpolate(width: Width, values: [u64]) -> List<u64> {
   require values.size <= max_size(width)
   claim is_short(width, result)
+  claim every source: Formula {
+    if are_samples(width, values, source.terms) { agree(width, result, source.terms) }
+  }
 
   // The falling power of degree k is 0 below k, and k! at k. So a multiple of it mends the value at
   // k without spoiling those before it. Since the values come from a polynomial, the gap to be
   // mended is a multiple of k!, and the shift drops only zeros.
   var terms = List.filled(values.size, u64(0))
   for k, wanted in values {
+    invariant fits_below(width, terms, values, k)
+    invariant every j in k..terms.size { terms[j] == 0 }
+
     power = falling_power(k)
-    gap = wanted -% evaluate(terms[..k], u64(k))
-    add_multiple(edit terms, power.terms, (gap >> power.twos) *% power.odd_part_inverse)
+    current = evaluate(terms[..k], u64(k))
+    factor = ((wanted -% current) >> power.twos) *% power.odd_part_inverse
+
+    spec before = terms
+    add_multiple(edit terms, power.terms, factor)
+    proof one_more_value_fits(width, terms, before, values, k, current, factor)
   }
 
-  reduce(width, terms)
+  spec fitted = terms
+  short = reduce(width, terms)
+  proof fitting_all_is_agreeing(width, short, fitted, values)
+  short
 }

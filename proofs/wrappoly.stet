@@ -101,3 +101,55 @@ proof fn first_values_make_equal(p: Polynomial, q: Polynomial) {
   vanishing.first_values_settle_all(p.width, a, b, max(a.size, b.size))
   short_form.short_form_is_unique(p.width, a, b)
 }
+
+proof fn composition_evaluates(outer: Polynomial, inner: Polynomial) {
+  spec width = outer.width
+  spec expanded = formulas.composition(outer.coefficients, inner.coefficients)
+
+  require inner.width == width
+
+  claim every x: u64 {
+    outer.evaluate(inner.evaluate(x)) == wrapped(width, value(expanded, x))
+      and congruent(width, outer.evaluate(inner.evaluate(x)), value(expanded, x))
+  } by {
+    exact = value(inner.coefficients, x)
+    formulas.value_of_composition(outer.coefficients, inner.coefficients, x)
+    divisibility.wrapping_is_congruent(width, exact)
+    formulas.value_of_congruent_inputs(width, outer.coefficients, inner.evaluate(x), exact)
+    divisibility.congruent_wraps_alike(
+      width,
+      value(outer.coefficients, inner.evaluate(x)),
+      value(expanded, x),
+    )
+    divisibility.wrapping_is_congruent(width, value(expanded, x))
+  }
+}
+
+spec fn is_interpolated(width: Width, short: [u64], values: [u64]) -> Bool {
+  every source: Formula {
+    if are_samples(width, values, source.terms) { agree(width, short, source.terms) }
+  }
+}
+
+proof fn samples_give_the_composition(
+  outer: Polynomial,
+  inner: Polynomial,
+  values: [u64],
+  short: [u64],
+) {
+  spec width = outer.width
+  spec (m, n) = (outer.coefficients.size, inner.coefficients.size)
+
+  require inner.width == width, is_interpolated(width, short, values)
+  require values.size == min(max(m - 1, 0) * max(n - 1, 0) + 1, max_size(width))
+  require every x, sample in values { sample == outer.evaluate(inner.evaluate(u64(x))) }
+
+  claim every x: u64 {
+    wrapped(width, value(short, x)) == outer.evaluate(inner.evaluate(x))
+  }
+
+  expanded = Formula { terms: formulas.composition(outer.coefficients, inner.coefficients) }
+  composition_evaluates(outer, inner)
+  prove are_samples(width, values, expanded.terms)
+  agreeing_is_wrapping_alike(width, short, expanded.terms)
+}

@@ -160,3 +160,49 @@ pub proof fn value_of_plus_multiple(a: [Int], b: [Int], factor: Int, x: Int) {
     value_by_tail(b, x)
   }
 }
+
+// Lets code pass along a polynomial that's only there for a proof.
+pub spec data Formula { terms: List<Int> }
+
+pub spec fn product(a: [Int], b: [Int]) -> [Int] {
+  claim result.size <= if a.size == 0 { 0 } else { max(a.size + b.size - 1, a.size) }
+
+  if a.size == 0 { [] } else { plus_multiple([0] + product(a[1..], b), b, a[0]) }
+}
+
+proof fn value_of_product(a: [Int], b: [Int], x: Int) {
+  claim value(product(a, b), x) == value(a, x) * value(b, x)
+
+  if a.size > 0 {
+    rest = product(a[1..], b)
+    value_of_product(a[1..], b, x)
+    prove ([0] + rest)[1..] == rest
+    prove value([0] + rest, x) == x * value(rest, x)
+    value_of_plus_multiple([0] + rest, b, a[0], x)
+  }
+}
+
+pub spec fn composition(outer: [Int], inner: [Int]) -> [Int] {
+  claim result.size <= max(outer.size - 1, 0) * max(inner.size - 1, 0) + 1
+
+  if outer.size <= 1 { return outer }
+  plus_multiple([outer[0]], product(inner, composition(outer[1..], inner)), 1)
+}
+
+pub proof fn value_of_composition(outer: [Int], inner: [Int], x: Int) {
+  claim value(composition(outer, inner), x) == value(outer, value(inner, x))
+
+  if outer.size > 1 {
+    rest = composition(outer[1..], inner)
+    value_of_composition(outer[1..], inner, x)
+    value_of_product(inner, rest, x)
+    value_of_plus_multiple([outer[0]], product(inner, rest), 1, x)
+  }
+}
+
+pub proof fn agree_in_turn(bits: Int, a: [Int], b: [Int], c: [Int]) {
+  require agree(bits, a, b), agree(bits, b, c)
+  claim every x: u64 { congruent(bits, value(a, x), value(c, x)) } by {
+    divisibility.congruent_in_turn(bits, value(a, x), value(b, x), value(c, x))
+  }
+}

@@ -65,3 +65,17 @@ proof fn row_is_right(k: Int) {
   unfold divides(1 << power.twos, factorial(k))
   unfold divides(1 << 64, factorial(k) * power.odd_part_inverse - (1 << power.twos))
 }
+
+proof fn factorial_wraps_to_zero(width: Width, k: Int) {
+  require 0 <= k <= max_degree, falling_powers[k].twos >= width
+  claim congruent(width, factorial(k), 0)
+
+  row_is_right(k)
+  divisibility.congruent_in_fewer_bits(falling_powers[k].twos, width, factorial(k), 0)
+}
+
+proof fn twos_never_fall() {
+  claim every j in 0..max_degree + 1 {
+    every i in 0..j { falling_powers[i].twos <= falling_powers[j].twos }
+  }
+}

@@ -106,3 +106,134 @@ pub proof fn short_form_is_unique(width: Width, a: [u64], b: [u64]) {
   prove a.size == b.size
   prove every k in 0..a.size { a[k] == b[k] } by { prove coefficient(a, k) == coefficient(b, k) }
 }
+
+proof fn factor_closes_the_gap(
+  width: Width,
+  terms: [u64],
+  source: [Int],
+  k: Int,
+  wanted: u64,
+  current: u64,
+  factor: u64,
+) {
+  require 0 <= k <= max_degree, agree_below(width, terms, source, k)
+
+  spec power = falling_power(k)
+
+  require power.twos < width
+  require congruent(width, wanted, value(source, k)), congruent(64, current, value(terms, k))
+  require factor == ((wanted -% current) >> power.twos) *% power.odd_part_inverse
+
+  claim congruent(width, value(terms, k) + factor * factorial(k), value(source, k))
+
+  gap = wanted -% current
+  exact_gap = value(source, k) - value(terms, k)
+  prove congruent(width, gap, exact_gap) by {
+    divisibility.words_wrap(wanted, current)
+    divisibility.congruent_in_fewer_bits(64, width, gap, wanted - current)
+    divisibility.congruent_in_fewer_bits(64, width, current, value(terms, k))
+    divisibility.congruent_arithmetic(width, wanted, value(source, k), current, value(terms, k))
+    divisibility.congruent_in_turn(width, gap, wanted - current, exact_gap)
+  }
+
+  shifted = gap >> power.twos
+  prove gap == shifted * (1 << power.twos) by {
+    times = value(vanishing.cofactor(formulas.plus_multiple(terms, source, -1), k), k)
+    vanishing.gap_is_a_multiple(width, terms, source, k)
+    divisibility.divides_sum(1 << width, 1, gap - exact_gap, -1, -exact_gap - factorial(k) * times)
+    divisibility.congruent_in_fewer_bits(width, power.twos, gap, -factorial(k) * times)
+    divisibility.divides_sum(1 << power.twos, 1, gap + factorial(k) * times, -times, factorial(k))
+    divisibility.divides_exactly(1 << power.twos, gap)
+  }
+
+  divisibility.words_wrap(shifted, power.odd_part_inverse)
+  divisibility.divides_sum(
+    1 << 64,
+    factorial(k),
+    factor - shifted * power.odd_part_inverse,
+    shifted,
+    factorial(k) * power.odd_part_inverse - (1 << power.twos),
+  )
+  divisibility.congruent_in_fewer_bits(64, width, factor * factorial(k), gap)
+  divisibility.congruent_in_turn(width, factor * factorial(k), gap, exact_gap)
+}
+
+proof fn one_more_value_agrees(
+  width: Width,
+  after: [u64],
+  before: [u64],
+  source: [Int],
+  k: Int,
+  factor: u64,
+) {
+  require 0 <= k <= max_degree, agree_below(width, before, source, k)
+  require congruent(width, value(before, k) + factor * factorial(k), value(source, k))
+  require has_added_values(after, before, falling_power(k).terms, factor, 0)
+  claim agree_below(width, after, source, k + 1)
+
+  products.falling_at_its_degree(k)
+  prove every x in 0..k + 1 { congruent(width, value(after, x), value(source, x)) } by {
+    added = value(falling_power(k).terms, u64(x))
+    mended = value(before, x) + factor * falling(x, k)
+    prove congruent(64, added, falling(x, k))
+    prove congruent(64, value(after, u64(x)), value(before, x) + factor * added)
+    divisibility.divides_sum(
+      1 << 64,
+      1,
+      value(after, x) - (value(before, x) + factor * added),
+      factor,
+      added - falling(x, k),
+    )
+    divisibility.congruent_in_fewer_bits(64, width, value(after, x), mended)
+    if x < k { products.falling_below_its_degree(x, k) }
+    divisibility.congruent_in_turn(width, value(after, x), mended, value(source, x))
+  }
+}
+
+// Whatever polynomial the samples came from, the terms have its first k values.
+spec fn fits_below(width: Width, terms: [u64], values: [u64], k: Int) -> Bool {
+  every source: Formula {
+    if are_samples(width, values, source.terms) { agree_below(width, terms, source.terms, k) }
+  }
+}
+
+proof fn one_more_value_fits(
+  width: Width,
+  after: [u64],
+  before: [u64],
+  values: [u64],
+  k: Int,
+  current: u64,
+  factor: u64,
+) {
+  require 0 <= k < values.size <= max_size(width), before.size == values.size
+
+  spec power = falling_power(k)
+
+  require fits_below(width, before, values, k), every j in k..before.size { before[j] == 0 }
+  require congruent(64, current, value(before[..k], k))
+  require factor == ((values[k] -% current) >> power.twos) *% power.odd_part_inverse
+  require has_added_values(after, before, power.terms, factor, 0)
+
+  claim fits_below(width, after, values, k + 1)
+
+  formulas.high_zeros_add_nothing(before, before[..k])
+  prove value(before, u64(k)) == value(before[..k], u64(k))
+  prove every source: Formula {
+    if are_samples(width, values, source.terms) { agree_below(width, after, source.terms, k + 1) }
+  } by {
+    factor_closes_the_gap(width, before, source.terms, k, values[k], current, factor)
+    one_more_value_agrees(width, after, before, source.terms, k, factor)
+  }
+}
+
+proof fn fitting_all_is_agreeing(width: Width, short: [u64], terms: [u64], values: [u64]) {
+  require terms.size == values.size, fits_below(width, terms, values, values.size)
+  require agree(width, short, terms)
+  claim every source: Formula {
+    if are_samples(width, values, source.terms) { agree(width, short, source.terms) }
+  } by {
+    vanishing.first_values_settle_all(width, terms, source.terms, values.size)
+    formulas.agree_in_turn(width, short, terms, source.terms)
+  }
+}
