@@ -14,6 +14,7 @@ import ./core/terms
 import ./core/words { low_bits, minus_one }
 import ./theory/divisibility { congruent, wrapped }
 import ./theory/formulas { Formula, agree, value }
+import ./theory/lifting { passes_rivest_test }
 import ./theory/vanishing
 
 // A number of bits, from 1 to 64.
@@ -164,7 +165,28 @@ pub fn Polynomial.separating_input(self, other: Polynomial) -> u64? {
 }
 
 // Whether it visits every value exactly once. This takes two passes over the coefficients.
-pub fn Polynomial.is_reversible(self) -> Bool { reversing.is_reversible(@coefficients) }
+pub fn Polynomial.is_reversible(self) -> Bool {
+  claim result == (@visits_every_value() and @visits_no_value_twice())
+
+  proof rivest_test_is_right(self)
+  reversing.is_reversible(@coefficients)
+}
+
+pub spec fn Polynomial.visits_every_value(self) -> Bool {
+  every y: u64 {
+    if y < 1 << @width {
+      any x: u64 { x < 1 << @width and @evaluate(x) == y }
+    }
+  }
+}
+
+pub spec fn Polynomial.visits_no_value_twice(self) -> Bool {
+  every a: u64 {
+    every b: u64 {
+      if a < b < 1 << @width { @evaluate(a) != @evaluate(b) }
+    }
+  }
+}
 
 // Returns the polynomial that undoes this one, or none if it isn't reversible. Composing the two,
 // in either order, gives `Polynomial.identity(width)`.

@@ -40,6 +40,7 @@ const falling_powers: List<FallingPower> = all_falling_powers()
 pub fn falling_power(degree: Int) -> read FallingPower {
   require 0 <= degree <= max_degree
   claim result.terms.size == degree + 1 and result.is_right()
+  claim if degree >= 2 { result.twos >= 1 }
   claim if degree == max_degree { result.twos >= max_width }
 
   proof row_is_right(degree)

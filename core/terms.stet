@@ -5,6 +5,7 @@ part proofs/terms
 
 import ../theory/divisibility { congruent }
 import ../theory/formulas { value }
+import ../theory/lifting
 
 pub fn evaluate(terms: [u64], x: u64) -> u64 {
   claim congruent(64, result, value(terms, x))
@@ -22,8 +23,23 @@ pub fn evaluate(terms: [u64], x: u64) -> u64 {
 
 // Returns the value at x, and the derivative there.
 pub fn value_and_slope(terms: [u64], x: u64) -> (u64, u64) {
+  claim congruent(64, result.0, value(terms, x))
+  claim congruent(64, result.1, lifting.slope(terms, x))
+
   var total: u64 = 0, slope: u64 = 0
-  for term in reverse terms {
+  for at, term in reverse terms {
+    invariant congruent(64, total, value(terms[at..], x))
+    invariant congruent(64, slope, lifting.slope(terms[at..], x))
+
+    spec higher = terms[at + 1..]
+    proof divisibility.multiply_add_wraps(
+      slope,
+      x,
+      total,
+      lifting.slope(higher, x),
+      value(higher, x),
+    )
+    proof divisibility.multiply_add_wraps(total, x, term, value(higher, x), term)
     slope = slope *% x +% total
     total = total *% x +% term
   }

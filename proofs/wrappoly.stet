@@ -153,3 +153,107 @@ proof fn samples_give_the_composition(
   prove are_samples(width, values, expanded.terms)
   agreeing_is_wrapping_alike(width, short, expanded.terms)
 }
+
+proof fn passing_means_no_collision(p: Polynomial, a: u64, b: u64) {
+  require passes_rivest_test(p.coefficients), p.evaluate(a) == p.evaluate(b)
+  claim wrapped(p.width, a) == wrapped(p.width, b)
+
+  divisibility.congruent_wraps_alike(p.width, value(p.coefficients, a), value(p.coefficients, b))
+  lifting.no_two_inputs_collide(p.width, p.coefficients, b, a)
+  divisibility.congruent_wraps_alike(p.width, a, b)
+}
+
+proof fn slow_inverse_finds_an_input(p: Polynomial, y: u64) {
+  spec x = wrapped(p.width, value(lifting.slow_inverse(p.coefficients, p.width), y))
+
+  require passes_rivest_test(p.coefficients)
+
+  claim 0 <= x < 1 << p.width and p.evaluate(u64(x)) == wrapped(p.width, y)
+
+  exact = value(lifting.slow_inverse(p.coefficients, p.width), y)
+  lifting.slow_inverse_undoes(p.coefficients, p.width, y)
+  divisibility.wrapping_is_congruent(p.width, exact)
+  formulas.value_of_congruent_inputs(p.width, p.coefficients, x, exact)
+  divisibility.congruent_in_turn(p.width, value(p.coefficients, x), value(p.coefficients, exact), y)
+  divisibility.congruent_wraps_alike(p.width, value(p.coefficients, x), y)
+}
+
+proof fn one_parity_misses_values(p: Polynomial) {
+  spec cs = p.coefficients
+
+  require congruent(1, value(cs, 0), value(cs, 1))
+
+  claim not p.visits_every_value()
+
+  missed = u64(1 - value(cs, 0).floor_mod(2))
+  prove every x: u64 { p.evaluate(x) != missed } by {
+    lifting.lowest_bits(cs, x)
+    divisibility.congruent_in_turn(1, value(cs, x), value(cs, Int(x).floor_mod(2)), value(cs, 0))
+    divisibility.wrapping_is_congruent(p.width, value(cs, x))
+    divisibility.congruent_in_fewer_bits(p.width, 1, p.evaluate(x), value(cs, x))
+    divisibility.congruent_in_turn(1, p.evaluate(x), value(cs, x), value(cs, 0))
+    divisibility.one_bit_is_parity(p.evaluate(x), value(cs, 0))
+  }
+
+  prove missed < 1 << p.width
+}
+
+proof fn even_slope_visits_twice(p: Polynomial, x: u64) {
+  require p.width >= 2, x <= 1, not congruent(1, lifting.slope(p.coefficients, x), 1)
+  claim not p.visits_no_value_twice()
+
+  flipped = u64(x + (1 << (p.width - 1)))
+  lifting.even_slope_collides(p.width, p.coefficients, x)
+  divisibility.congruent_wraps_alike(
+    p.width,
+    value(p.coefficients, flipped),
+    value(p.coefficients, x),
+  )
+  prove x < flipped < 1 << p.width and p.evaluate(x) == p.evaluate(flipped)
+}
+
+proof fn one_bit_forms_are_lines(p: Polynomial, x: Int) {
+  spec cs = p.coefficients
+
+  require p.width == 1, not congruent(1, value(cs, 0), value(cs, 1))
+
+  claim congruent(1, lifting.slope(cs, x), 1)
+
+  prove cs.size <= 2 by {
+    if cs.size > 2 { prove short_form.coefficient_bits(1, cs.size - 1) == 0 }
+  }
+
+  prove lifting.slope(cs, x) == value(cs, 1) - value(cs, 0) by { cases cs.size }
+  divisibility.one_bit_is_parity(value(cs, 0), value(cs, 1))
+  divisibility.one_bit_is_parity(lifting.slope(cs, x), 1)
+}
+
+proof fn rivest_test_is_right(p: Polynomial) {
+  spec cs = p.coefficients
+  claim passes_rivest_test(cs) == (p.visits_every_value() and p.visits_no_value_twice())
+
+  if passes_rivest_test(cs) {
+    prove every y: u64 {
+      if y < 1 << p.width {
+        any x: u64 { x < 1 << p.width and p.evaluate(x) == y }
+      }
+    } by {
+      slow_inverse_finds_an_input(p, y)
+    }
+
+    prove every a: u64 {
+      every b: u64 {
+        if a < b < 1 << p.width { p.evaluate(a) != p.evaluate(b) }
+      }
+    } by {
+      if p.evaluate(a) == p.evaluate(b) { passing_means_no_collision(p, a, b) }
+    }
+  } else if congruent(1, value(cs, 0), value(cs, 1)) {
+    one_parity_misses_values(p)
+  } else if p.width == 1 {
+    one_bit_forms_are_lines(p, 0)
+    one_bit_forms_are_lines(p, 1)
+  } else {
+    even_slope_visits_twice(p, if congruent(1, lifting.slope(cs, 0), 1) { 1 } else { 0 })
+  }
+}

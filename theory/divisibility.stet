@@ -186,3 +186,12 @@ pub proof fn twos_cancel(bits: Int, twos: Int, n: Int) {
   prove n == (1 << (bits - twos)) * times
   divides_multiple(1 << (bits - twos), times)
 }
+
+pub proof fn lowest_bits_compare(a: u64, exact_a: Int, b: u64, exact_b: Int) {
+  require congruent(64, a, exact_a), congruent(64, b, exact_b)
+  claim (a % 2 == b % 2) == congruent(1, exact_a, exact_b)
+
+  wraps_alike_in_fewer_bits(1, a, exact_a)
+  wraps_alike_in_fewer_bits(1, b, exact_b)
+  congruent_wraps_alike(1, exact_a, exact_b)
+}
