@@ -191,11 +191,22 @@ pub spec fn Polynomial.visits_no_value_twice(self) -> Bool {
 // Returns the polynomial that undoes this one, or none if it isn't reversible. Composing the two,
 // in either order, gives `Polynomial.identity(width)`.
 pub fn Polynomial.inverse(self) -> Polynomial? {
+  claim (result is not none) == @is_reversible()
+  claim if result is some(inverse) {
+    inverse.width == @width and @undoes(inverse) and inverse.undoes(self)
+  }
+
   if not @is_reversible() { return none }
 
   // The inverse is a polynomial too, so a few of its values settle it.
   values = List.filled_by(max_size(@width), y => reversing.preimage(@width, @coefficients, u64(y)))
-  Polynomial { width: @width, coefficients: interpolate(@width, values) }
+  undo = Polynomial { width: @width, coefficients: interpolate(@width, values) }
+  proof samples_give_the_inverse(self, undo, values)
+  undo
+}
+
+pub spec fn Polynomial.undoes(self, other: Polynomial) -> Bool {
+  every x: u64 { @evaluate(other.evaluate(x)) == wrapped(@width, x) }
 }
 
 fn reduced(width: Width, take coefficients: List<u64>) -> Polynomial {

@@ -1,6 +1,8 @@
 // Deciding whether a polynomial can be run backward, and doing so.
 
-import ../theory/divisibility
+part proofs/reversing
+
+import ../theory/divisibility { congruent }
 import ../theory/formulas { value }
 import ../theory/lifting { passes_rivest_test, slope }
 import ./terms { evaluate, value_and_slope }
@@ -29,13 +31,24 @@ pub fn is_reversible(terms: [u64]) -> Bool {
 
 // Returns an input at which a reversible polynomial gives the target, in their low `width` bits.
 pub fn preimage(width: Width, terms: [u64], target: u64) -> u64 {
+  proved require passes_rivest_test(terms)
+  claim congruent(width, value(terms, result), target)
+
   // The lowest bit is read off. Then each pass of Newton's method doubles the bits that are right.
-  var x = (target -% evaluate(terms, 0)) % 2, right_bits = 1
+  at_zero = evaluate(terms, 0)
+  var x = (target -% at_zero) % 2, right_bits = 1
+  proof lowest_bit_is_right(terms, at_zero, target)
   while right_bits < width {
+    invariant right_bits >= 1 and congruent(min(right_bits, 64), value(terms, x), target)
+
     (current, rate) = value_and_slope(terms, x)
-    x -%= (current -% target) *% odd_inverse(rate)
+    proof rate_is_odd(terms, x, rate)
+    inverse = odd_inverse(rate)
+    proof right_bits_double(terms, x, target, current, rate, inverse, right_bits)
+    x -%= (current -% target) *% inverse
     right_bits *= 2
   }
 
+  proof divisibility.congruent_in_fewer_bits(min(right_bits, 64), width, value(terms, x), target)
   x
 }

@@ -257,3 +257,31 @@ proof fn rivest_test_is_right(p: Polynomial) {
     even_slope_visits_twice(p, if congruent(1, lifting.slope(cs, 0), 1) { 1 } else { 0 })
   }
 }
+
+proof fn samples_give_the_inverse(p: Polynomial, undo: Polynomial, values: [u64]) {
+  spec (width, cs) = (p.width, p.coefficients)
+
+  require passes_rivest_test(cs), undo.width == width, values.size == max_size(width)
+  require every y, x in values { congruent(width, value(cs, x), y) }
+  require is_interpolated(width, undo.coefficients, values)
+
+  claim p.undoes(undo) and undo.undoes(p)
+
+  slow = Formula { terms: lifting.slow_inverse(cs, width) }
+  prove every y, x in values { congruent(width, x, value(slow.terms, y)) } by {
+    lifting.slow_inverse_undoes(cs, width, y)
+    divisibility.congruent_in_turn(width, value(cs, x), y, value(cs, value(slow.terms, y)))
+    lifting.no_two_inputs_collide(width, cs, value(slow.terms, y), x)
+  }
+
+  prove are_samples(width, values, slow.terms)
+  agreeing_is_wrapping_alike(width, undo.coefficients, slow.terms)
+  prove every y: u64 { p.evaluate(undo.evaluate(y)) == wrapped(width, y) } by {
+    slow_inverse_finds_an_input(p, y)
+  }
+
+  prove every x: u64 { undo.evaluate(p.evaluate(x)) == wrapped(width, x) } by {
+    prove p.evaluate(undo.evaluate(p.evaluate(x))) == p.evaluate(x)
+    passing_means_no_collision(p, undo.evaluate(p.evaluate(x)), x)
+  }
+}
