@@ -7,6 +7,8 @@ pub module
 
 part proofs/wrappoly
 
+must not panic
+
 import ./core/factorials { max_size }
 import ./core/reversing
 import ./core/short_form { are_samples, interpolate, is_short, reduce }
@@ -26,7 +28,7 @@ pub type Polynomial {
   // The short form, in which item k multiplies x^k. It's empty for the zero polynomial.
   pub readonly coefficients: List<u64>,
 }
-  claim is_short(@width, @coefficients)
+  claim is_short(@width, @coefficients) and @coefficients.size <= factorials.max_degree
 
 pub Polynomial is Equal
 
@@ -45,6 +47,7 @@ pub Polynomial is Shown {
 // Builds a polynomial from any number of coefficients, with the constant term first. They wrap
 // around at the width.
 pub fn Polynomial.new(width: Width, coefficients: [u64]) -> Polynomial {
+  claim terminates
   claim result.width == width and result.coefficients.size <= coefficients.size
   claim every x: u64 { result.evaluate(x) == wrapped(width, value(coefficients, x)) }
 
@@ -53,6 +56,7 @@ pub fn Polynomial.new(width: Width, coefficients: [u64]) -> Polynomial {
 
 // The same as `new`, for coefficients that may be negative.
 pub fn Polynomial.from_signed(width: Width, coefficients: [Int]) -> Polynomial {
+  claim terminates
   claim result.width == width
   claim every x: u64 { result.evaluate(x) == wrapped(width, value(coefficients, x)) }
 
@@ -62,6 +66,7 @@ pub fn Polynomial.from_signed(width: Width, coefficients: [Int]) -> Polynomial {
 }
 
 pub fn Polynomial.constant(width: Width, n: u64) -> Polynomial {
+  claim terminates
   claim result.width == width and every x: u64 { result.evaluate(x) == wrapped(width, n) }
 
   Polynomial(width, [n])
@@ -69,6 +74,7 @@ pub fn Polynomial.constant(width: Width, n: u64) -> Polynomial {
 
 // The polynomial x.
 pub fn Polynomial.identity(width: Width) -> Polynomial {
+  claim terminates
   claim result.width == width and every x: u64 { result.evaluate(x) == wrapped(width, x) }
 
   Polynomial(width, [0, 1])
@@ -76,6 +82,7 @@ pub fn Polynomial.identity(width: Width) -> Polynomial {
 
 // Returns the value at x, which is below 2^width. An x that's too wide wraps around.
 pub fn Polynomial.evaluate(self, x: u64) -> u64 {
+  claim terminates
   claim result == wrapped(@width, value(@coefficients, x))
 
   total = terms.evaluate(@coefficients, x)
@@ -85,12 +92,16 @@ pub fn Polynomial.evaluate(self, x: u64) -> u64 {
 
 // Returns the lowest degree of any polynomial that computes this function, or none for zero.
 pub fn Polynomial.degree(self) -> Int? {
+  claim (result is none) == @coefficients.is_empty()
+  claim if result is some(k) { k == @coefficients.size - 1 and @coefficients[k] != 0 }
+
   if @coefficients.is_empty() { none } else { @coefficients.size - 1 }
 }
 
 // Returns the polynomial whose value is `self(x) + other(x)`.
 pub fn Polynomial.plus(self, other: Polynomial) -> Polynomial {
   require @width == other.width
+  claim terminates
   claim result.width == @width
   claim every x: u64 {
     result.evaluate(x) == wrapped(@width, @evaluate(x) + other.evaluate(x))
@@ -104,6 +115,7 @@ pub fn Polynomial.plus(self, other: Polynomial) -> Polynomial {
 // Returns the polynomial whose value is `self(x) - other(x)`.
 pub fn Polynomial.minus(self, other: Polynomial) -> Polynomial {
   require @width == other.width
+  claim terminates
   claim result.width == @width
   claim every x: u64 {
     result.evaluate(x) == wrapped(@width, @evaluate(x) - other.evaluate(x))
@@ -117,6 +129,7 @@ pub fn Polynomial.minus(self, other: Polynomial) -> Polynomial {
 // Returns the polynomial whose value is `self(x) * other(x)`.
 pub fn Polynomial.times(self, other: Polynomial) -> Polynomial {
   require @width == other.width
+  claim terminates
   claim result.width == @width
   claim every x: u64 {
     result.evaluate(x) == wrapped(@width, @evaluate(x) * other.evaluate(x))
@@ -130,6 +143,7 @@ pub fn Polynomial.times(self, other: Polynomial) -> Polynomial {
 // Returns the polynomial whose value is `self(inner(x))`, so `inner` is applied first.
 pub fn Polynomial.compose(self, inner: Polynomial) -> Polynomial {
   require @width == inner.width
+  claim terminates
   claim result.width == @width
   claim every x: u64 { result.evaluate(x) == @evaluate(inner.evaluate(x)) }
 
@@ -145,6 +159,7 @@ pub fn Polynomial.compose(self, inner: Polynomial) -> Polynomial {
 // Returns the smallest input on which the two differ, or none if they're equal.
 pub fn Polynomial.separating_input(self, other: Polynomial) -> u64? {
   require @width == other.width
+  claim terminates
   claim (result is none) == (self == other)
   claim if result is some(x) {
     x < 1 << @width
@@ -166,6 +181,7 @@ pub fn Polynomial.separating_input(self, other: Polynomial) -> u64? {
 
 // Whether it visits every value exactly once. This takes two passes over the coefficients.
 pub fn Polynomial.is_reversible(self) -> Bool {
+  claim terminates
   claim result == (@visits_every_value() and @visits_no_value_twice())
 
   proof rivest_test_is_right(self)
@@ -191,6 +207,7 @@ pub spec fn Polynomial.visits_no_value_twice(self) -> Bool {
 // Returns the polynomial that undoes this one, or none if it isn't reversible. Composing the two,
 // in either order, gives `Polynomial.identity(width)`.
 pub fn Polynomial.inverse(self) -> Polynomial? {
+  claim terminates
   claim (result is not none) == @is_reversible()
   claim if result is some(inverse) {
     inverse.width == @width and @undoes(inverse) and inverse.undoes(self)

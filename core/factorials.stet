@@ -60,17 +60,17 @@ pub fn max_size(width: Width) -> Size {
 }
 
 fn all_falling_powers() -> List<FallingPower> {
-  var powers: List<FallingPower> = [FallingPower { terms: [1], twos: 0, odd_part_inverse: 1 }]
-  for degree in 0..max_degree { powers.push(powers[degree].next()) }
-  powers
-}
-
-fn FallingPower.next(self) -> FallingPower {
-  degree = u64(@terms.size)
-  twos = degree.trailing_zeros()
-  FallingPower {
-    terms: terms.product(@terms, [1 -% degree, 1]),
-    twos: @twos + twos,
-    odd_part_inverse: @odd_part_inverse *% odd_inverse(degree >> twos),
+  var powers = List<FallingPower>()
+  var power = FallingPower { terms: [1], twos: 0, odd_part_inverse: 1 }
+  for degree in 1..max_degree + 1 {
+    powers.push(power)
+    twos = u64(degree).trailing_zeros()
+    power = FallingPower {
+      terms: terms.product(power.terms, [u64.wrap(1 - degree), 1]),
+      twos: power.twos + twos,
+      odd_part_inverse: power.odd_part_inverse *% odd_inverse(u64(degree) >> twos),
+    }
   }
+
+  powers + [power]
 }
