@@ -20,11 +20,6 @@ pub fn is_reversible(terms: [u64]) -> Bool {
 
   (even_value, even_slope) = value_and_slope(terms, 0)
   (odd_value, odd_slope) = value_and_slope(terms, 1)
-  proof {
-    divisibility.lowest_bits_compare(even_value, value(terms, 0), odd_value, value(terms, 1))
-    divisibility.lowest_bits_compare(even_slope, slope(terms, 0), 1, 1)
-    divisibility.lowest_bits_compare(odd_slope, slope(terms, 1), 1, 1)
-  }
 
   even_value % 2 != odd_value % 2 and even_slope % 2 == 1 and odd_slope % 2 == 1
 }

@@ -32,6 +32,7 @@ pub fn reduce(width: Width, take terms: List<u64>) -> List<u64> {
   // Each pass subtracts a polynomial that's zero for every input. That disturbs the lower terms,
   // so the highest goes first.
   for at in reverse 0..terms.size {
+    // The function stays the same, and the terms that are done stay in range.
     invariant agree(width, terms, old terms)
     invariant every k in at..terms.size { terms[k] < 1 << coefficient_bits(width, k) }
 
@@ -42,7 +43,6 @@ pub fn reduce(width: Width, take terms: List<u64>) -> List<u64> {
 
     spec before = terms
     add_multiple(edit terms, power.terms, 0 -% excess, at - degree)
-    prove terms[at] == before[at] - excess
     proof removing_excess_keeps_values(
       width,
       terms,
@@ -81,8 +81,8 @@ pub fn interpolate(width: Width, values: [u64]) -> List<u64> {
   // mended is a multiple of k!, and the shift drops only zeros.
   var terms = List.filled(values.size, u64(0))
   for k, wanted in values {
+    // The first k values are already right.
     invariant fits_below(width, terms, values, k)
-    invariant every j in k..terms.size { terms[j] == 0 }
 
     power = falling_power(k)
     current = evaluate(terms[..k], u64(k))

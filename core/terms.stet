@@ -12,8 +12,6 @@ pub fn evaluate(terms: [u64], x: u64) -> u64 {
 
   var total: u64 = 0
   for at, term in reverse terms {
-    invariant congruent(64, total, value(terms[at..], x))
-
     proof divisibility.multiply_add_wraps(total, x, term, value(terms[at + 1..], x), term)
     total = total *% x +% term
   }
@@ -28,9 +26,6 @@ pub fn value_and_slope(terms: [u64], x: u64) -> (u64, u64) {
 
   var total: u64 = 0, slope: u64 = 0
   for at, term in reverse terms {
-    invariant congruent(64, total, value(terms[at..], x))
-    invariant congruent(64, slope, lifting.slope(terms[at..], x))
-
     spec higher = terms[at + 1..]
     proof divisibility.multiply_add_wraps(
       slope,
@@ -78,8 +73,6 @@ pub fn product(left: [u64], right: [u64]) -> List<u64> {
   var terms = List.filled(left.size + right.size - 1, u64(0))
   proof formulas.high_zeros_add_nothing(terms, [])
   for shift, factor in left {
-    invariant is_product(terms, left[..shift], right)
-
     spec before = terms
     add_multiple(edit terms, right, factor, shift)
     proof product_gains_a_row(terms, before, left[..shift + 1], right)

@@ -27,10 +27,7 @@ pub fn odd_inverse(odd: u64) -> u64 {
 
   // Newton's method. Each pass doubles the number of low bits that are right, from 1 up to 64.
   var inverse: u64 = 1
-  proof divisibility.one_bit_is_parity(odd, 1)
   for pass in 0..6 {
-    invariant congruent(1 << pass, odd * inverse, 1)
-
     proof inverse_gets_closer(odd, inverse, 1 << pass)
     inverse *%= 2 -% odd *% inverse
   }

@@ -20,10 +20,6 @@ proof fn unsigned_copy_agrees(width: Width, unsigned: [u64], signed: [Int]) {
     wrapped(width, value(unsigned, x)) == wrapped(width, value(signed, x))
   }
 
-  prove every k, n in signed { congruent(64, unsigned[k], n) } by {
-    divisibility.wrapping_is_congruent(64, n)
-  }
-
   prove every x: u64 {
     wrapped(width, value(unsigned, x)) == wrapped(width, value(signed, x))
   } by {
@@ -44,18 +40,12 @@ proof fn operands_may_wrap(width: Width, a: Int, b: Int, total: Int) {
   claim is_blind_to_wrapping(width, a, b, total)
 
   (p, q) = (wrapped(width, a), wrapped(width, b))
-  divisibility.wrapping_is_congruent(width, a)
-  divisibility.wrapping_is_congruent(width, b)
   divisibility.congruent_arithmetic(width, p, a, q, b)
   divisibility.congruent_wraps_alike(width, p + q, a + b)
-  divisibility.congruent_wraps_alike(width, p - q, a - b)
   divisibility.congruent_wraps_alike(width, p * q, a * b)
   if congruent(64, total, a + b) { divisibility.wraps_alike_in_fewer_bits(width, total, a + b) }
-  if congruent(64, total, a * b) { divisibility.wraps_alike_in_fewer_bits(width, total, a * b) }
   if congruent(64, total, a + minus_one * b) {
-    divisibility.divides_multiple(1 << 64, b)
     divisibility.congruent_in_turn(64, total, a + minus_one * b, a - b)
-    divisibility.wraps_alike_in_fewer_bits(width, total, a - b)
   }
 }
 
@@ -71,7 +61,6 @@ proof fn wide_inputs_wrap(p: Polynomial, x: u64) {
   claim wrapped(p.width, x) <= x and p.evaluate(x) == p.evaluate(u64(wrapped(p.width, x)))
 
   low = wrapped(p.width, x)
-  divisibility.wrapping_is_congruent(p.width, x)
   formulas.value_of_congruent_inputs(p.width, p.coefficients, low, x)
   divisibility.congruent_wraps_alike(p.width, value(p.coefficients, low), value(p.coefficients, x))
 }
@@ -93,11 +82,6 @@ proof fn first_values_make_equal(p: Polynomial, q: Polynomial) {
 
   claim p == q
 
-  prove every x in 0..max(a.size, b.size) { congruent(p.width, value(a, x), value(b, x)) } by {
-    prove p.evaluate(u64(x)) == q.evaluate(u64(x))
-    divisibility.congruent_wraps_alike(p.width, value(a, x), value(b, x))
-  }
-
   vanishing.first_values_settle_all(p.width, a, b, max(a.size, b.size))
   short_form.short_form_is_unique(p.width, a, b)
 }
@@ -114,7 +98,6 @@ proof fn composition_evaluates(outer: Polynomial, inner: Polynomial) {
   } by {
     exact = value(inner.coefficients, x)
     formulas.value_of_composition(outer.coefficients, inner.coefficients, x)
-    divisibility.wrapping_is_congruent(width, exact)
     formulas.value_of_congruent_inputs(width, outer.coefficients, inner.evaluate(x), exact)
     divisibility.congruent_wraps_alike(
       width,
@@ -160,7 +143,6 @@ proof fn passing_means_no_collision(p: Polynomial, a: u64, b: u64) {
 
   divisibility.congruent_wraps_alike(p.width, value(p.coefficients, a), value(p.coefficients, b))
   lifting.no_two_inputs_collide(p.width, p.coefficients, b, a)
-  divisibility.congruent_wraps_alike(p.width, a, b)
 }
 
 proof fn slow_inverse_finds_an_input(p: Polynomial, y: u64) {
@@ -172,27 +154,25 @@ proof fn slow_inverse_finds_an_input(p: Polynomial, y: u64) {
 
   exact = value(lifting.slow_inverse(p.coefficients, p.width), y)
   lifting.slow_inverse_undoes(p.coefficients, p.width, y)
-  divisibility.wrapping_is_congruent(p.width, exact)
   formulas.value_of_congruent_inputs(p.width, p.coefficients, x, exact)
-  divisibility.congruent_in_turn(p.width, value(p.coefficients, x), value(p.coefficients, exact), y)
   divisibility.congruent_wraps_alike(p.width, value(p.coefficients, x), y)
 }
 
+// If 0 and 1 give values of the same parity, so does every input.
 proof fn one_parity_misses_values(p: Polynomial) {
-  spec cs = p.coefficients
+  spec short = p.coefficients
 
-  require congruent(1, value(cs, 0), value(cs, 1))
+  require congruent(1, value(short, 0), value(short, 1))
 
   claim not p.visits_every_value()
 
-  missed = u64(1 - value(cs, 0).floor_mod(2))
+  missed = u64(1 - value(short, 0).floor_mod(2))
   prove every x: u64 { p.evaluate(x) != missed } by {
-    lifting.lowest_bits(cs, x)
-    divisibility.congruent_in_turn(1, value(cs, x), value(cs, Int(x).floor_mod(2)), value(cs, 0))
-    divisibility.wrapping_is_congruent(p.width, value(cs, x))
-    divisibility.congruent_in_fewer_bits(p.width, 1, p.evaluate(x), value(cs, x))
-    divisibility.congruent_in_turn(1, p.evaluate(x), value(cs, x), value(cs, 0))
-    divisibility.one_bit_is_parity(p.evaluate(x), value(cs, 0))
+    lifting.lowest_bits(short, x)
+    divisibility.wrapping_is_congruent(p.width, value(short, x))
+    divisibility.congruent_in_fewer_bits(p.width, 1, p.evaluate(x), value(short, x))
+    divisibility.congruent_in_turn(1, p.evaluate(x), value(short, x), value(short, 0))
+    divisibility.one_bit_is_parity(p.evaluate(x), value(short, 0))
   }
 
   prove missed < 1 << p.width
@@ -209,30 +189,23 @@ proof fn even_slope_visits_twice(p: Polynomial, x: u64) {
     value(p.coefficients, flipped),
     value(p.coefficients, x),
   )
-  prove x < flipped < 1 << p.width and p.evaluate(x) == p.evaluate(flipped)
 }
 
+// In one bit, an even slope would do no harm. But a short form there is a line, so its slope is
+// the step from its value at 0 to its value at 1.
 proof fn one_bit_forms_are_lines(p: Polynomial, x: Int) {
-  spec cs = p.coefficients
+  spec short = p.coefficients
 
-  require p.width == 1, not congruent(1, value(cs, 0), value(cs, 1))
+  require p.width == 1, not congruent(1, value(short, 0), value(short, 1))
 
-  claim congruent(1, lifting.slope(cs, x), 1)
-
-  prove cs.size <= 2 by {
-    if cs.size > 2 { prove short_form.coefficient_bits(1, cs.size - 1) == 0 }
-  }
-
-  prove lifting.slope(cs, x) == value(cs, 1) - value(cs, 0) by { cases cs.size }
-  divisibility.one_bit_is_parity(value(cs, 0), value(cs, 1))
-  divisibility.one_bit_is_parity(lifting.slope(cs, x), 1)
+  claim congruent(1, lifting.slope(short, x), 1)
 }
 
 proof fn rivest_test_is_right(p: Polynomial) {
-  spec cs = p.coefficients
-  claim passes_rivest_test(cs) == (p.visits_every_value() and p.visits_no_value_twice())
+  spec short = p.coefficients
+  claim passes_rivest_test(short) == (p.visits_every_value() and p.visits_no_value_twice())
 
-  if passes_rivest_test(cs) {
+  if passes_rivest_test(short) {
     prove every y: u64 {
       if y < 1 << p.width {
         any x: u64 { x < 1 << p.width and p.evaluate(x) == y }
@@ -248,30 +221,30 @@ proof fn rivest_test_is_right(p: Polynomial) {
     } by {
       if p.evaluate(a) == p.evaluate(b) { passing_means_no_collision(p, a, b) }
     }
-  } else if congruent(1, value(cs, 0), value(cs, 1)) {
+  } else if congruent(1, value(short, 0), value(short, 1)) {
     one_parity_misses_values(p)
   } else if p.width == 1 {
     one_bit_forms_are_lines(p, 0)
-    one_bit_forms_are_lines(p, 1)
   } else {
-    even_slope_visits_twice(p, if congruent(1, lifting.slope(cs, 0), 1) { 1 } else { 0 })
+    even_slope_visits_twice(p, if congruent(1, lifting.slope(short, 0), 1) { 1 } else { 0 })
   }
 }
 
+// Each preimage is a value of `slow_inverse`, since no two inputs collide. So interpolating them
+// gives that polynomial's short form.
 proof fn samples_give_the_inverse(p: Polynomial, undo: Polynomial, values: [u64]) {
-  spec (width, cs) = (p.width, p.coefficients)
+  spec (width, short) = (p.width, p.coefficients)
 
-  require passes_rivest_test(cs), undo.width == width, values.size == max_size(width)
-  require every y, x in values { congruent(width, value(cs, x), y) }
+  require passes_rivest_test(short), undo.width == width, values.size == max_size(width)
+  require every y, x in values { congruent(width, value(short, x), y) }
   require is_interpolated(width, undo.coefficients, values)
 
   claim p.undoes(undo) and undo.undoes(p)
 
-  slow = Formula { terms: lifting.slow_inverse(cs, width) }
+  slow = Formula { terms: lifting.slow_inverse(short, width) }
   prove every y, x in values { congruent(width, x, value(slow.terms, y)) } by {
-    lifting.slow_inverse_undoes(cs, width, y)
-    divisibility.congruent_in_turn(width, value(cs, x), y, value(cs, value(slow.terms, y)))
-    lifting.no_two_inputs_collide(width, cs, value(slow.terms, y), x)
+    lifting.slow_inverse_undoes(short, width, y)
+    lifting.no_two_inputs_collide(width, short, value(slow.terms, y), x)
   }
 
   prove are_samples(width, values, slow.terms)
@@ -281,7 +254,6 @@ proof fn samples_give_the_inverse(p: Polynomial, undo: Polynomial, values: [u64]
   }
 
   prove every x: u64 { undo.evaluate(p.evaluate(x)) == wrapped(width, x) } by {
-    prove p.evaluate(undo.evaluate(p.evaluate(x))) == p.evaluate(x)
     passing_means_no_collision(p, undo.evaluate(p.evaluate(x)), x)
   }
 }

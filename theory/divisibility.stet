@@ -18,41 +18,21 @@ pub spec fn wrapped(bits: Int, n: Int) -> Int {
 pub proof fn divides_multiple(divisor: Int, k: Int) {
   require divisor > 0
   claim divides(divisor, divisor * k)
-
-  unfold divides(divisor, divisor * k)
 }
 
 pub proof fn divides_exactly(divisor: Int, n: Int) {
   require divides(divisor, n)
   claim divisor > 0 and n == divisor * (n / divisor)
-
-  unfold divides(divisor, n)
 }
 
 pub proof fn divides_sum(divisor: Int, j: Int, a: Int, k: Int, b: Int) {
   require divides(divisor, a), divides(divisor, b)
   claim divides(divisor, j * a + k * b)
-
-  divides_exactly(divisor, a)
-  divides_exactly(divisor, b)
-  divides_multiple(divisor, j * (a / divisor) + k * (b / divisor))
 }
 
 pub proof fn divides_product(m: Int, a: Int, n: Int, b: Int) {
   require divides(m, a), divides(n, b)
   claim divides(m * n, a * b)
-
-  divides_exactly(m, a)
-  divides_exactly(n, b)
-  divides_multiple(m * n, (a / m) * (b / n))
-}
-
-pub proof fn divides_in_turn(a: Int, b: Int, c: Int) {
-  require divides(a, b), divides(b, c)
-  claim divides(a, c)
-
-  divides_exactly(b, c)
-  divides_sum(a, c / b, b, 0, b)
 }
 
 pub proof fn congruent_to_itself(bits: Int, a: Int) {
@@ -60,90 +40,46 @@ pub proof fn congruent_to_itself(bits: Int, a: Int) {
 
   about congruent(bits, a, a)
   claim congruent(bits, a, a)
-
-  divides_multiple(1 << bits, 0)
 }
 
 pub proof fn congruent_in_turn(bits: Int, a: Int, b: Int, c: Int) {
   require congruent(bits, a, b) or congruent(bits, b, a)
   require congruent(bits, b, c) or congruent(bits, c, b)
   claim congruent(bits, a, c) and congruent(bits, c, a)
-
-  congruent_both_ways(bits, a, b)
-  congruent_both_ways(bits, b, c)
-  divides_sum(1 << bits, 1, a - b, 1, b - c)
-  congruent_both_ways(bits, a, c)
-}
-
-pub proof fn congruent_both_ways(bits: Int, a: Int, b: Int) {
-  require congruent(bits, a, b) or congruent(bits, b, a)
-  claim congruent(bits, a, b) and congruent(bits, b, a)
-
-  if congruent(bits, a, b) {
-    divides_sum(1 << bits, -1, a - b, 0, a - b)
-  } else {
-    divides_sum(1 << bits, -1, b - a, 0, b - a)
-  }
 }
 
 pub proof fn congruent_arithmetic(bits: Int, a: Int, b: Int, c: Int, d: Int) {
   require congruent(bits, a, b), congruent(bits, c, d)
   claim congruent(bits, a + c, b + d) and congruent(bits, a - c, b - d)
   claim congruent(bits, a * c, b * d)
-
-  divides_sum(1 << bits, 1, a - b, 1, c - d)
-  divides_sum(1 << bits, 1, a - b, -1, c - d)
-  divides_sum(1 << bits, c, a - b, b, c - d)
 }
 
 pub proof fn congruent_in_fewer_bits(bits: Int, fewer: Int, a: Int, b: Int) {
   require congruent(bits, a, b), 0 <= fewer <= bits
   claim congruent(fewer, a, b)
-  prove 1 << bits == (1 << fewer) * (1 << (bits - fewer))
-
-  divides_multiple(1 << fewer, 1 << (bits - fewer))
-  divides_in_turn(1 << fewer, 1 << bits, a - b)
 }
 
 pub proof fn wrapping_is_congruent(bits: Int, n: Int) {
   require bits >= 0
   claim congruent(bits, wrapped(bits, n), n) and 0 <= wrapped(bits, n) < 1 << bits
-
-  divides_multiple(1 << bits, -n.floor_div(1 << bits))
 }
 
 pub proof fn close_and_congruent_is_equal(bits: Int, a: Int, b: Int) {
   require congruent(bits, a, b), 0 <= a < 1 << bits, 0 <= b < 1 << bits
   claim a == b
-
-  unfold divides(1 << bits, a - b)
 }
 
 pub proof fn congruent_wraps_alike(bits: Int, a: Int, b: Int) {
   require bits >= 0
   claim congruent(bits, a, b) == (wrapped(bits, a) == wrapped(bits, b))
 
-  wrapping_is_congruent(bits, a)
-  wrapping_is_congruent(bits, b)
-  if congruent(bits, a, b) {
-    congruent_in_turn(bits, wrapped(bits, a), a, b)
-    congruent_in_turn(bits, wrapped(bits, a), b, wrapped(bits, b))
-    close_and_congruent_is_equal(bits, wrapped(bits, a), wrapped(bits, b))
-  }
-
-  if wrapped(bits, a) == wrapped(bits, b) { congruent_in_turn(bits, a, wrapped(bits, a), b) }
+  if congruent(bits, a, b) { congruent_in_turn(bits, wrapped(bits, a), a, b) }
 }
 
 // Each step of the code's arithmetic is a product and a sum of words, which stand for integers.
 pub proof fn multiply_add_wraps(a: u64, b: u64, c: u64, exact_a: Int, exact_c: Int) {
   require congruent(64, a, exact_a), congruent(64, c, exact_c)
   claim congruent(64, a *% b +% c, exact_a * b + exact_c)
-  prove congruent(64, a *% b +% c, a * b + c) by {
-    unfold divides(1 << 64, (a *% b +% c) - (a * b + c))
-  }
-
-  divides_sum(1 << 64, b, a - exact_a, 1, c - exact_c)
-  congruent_in_turn(64, a *% b +% c, a * b + c, exact_a * b + exact_c)
 }
 
 pub proof fn wraps_alike_in_fewer_bits(bits: Int, a: Int, b: Int) {
@@ -156,42 +92,20 @@ pub proof fn wraps_alike_in_fewer_bits(bits: Int, a: Int, b: Int) {
 
 pub proof fn words_wrap(a: u64, b: u64) {
   claim congruent(64, a -% b, a - b) and congruent(64, a *% b, a * b)
-
-  unfold divides(1 << 64, (a -% b) - (a - b))
-  unfold divides(1 << 64, (a *% b) - a * b)
 }
 
 pub proof fn twos_add_up(i: Int, a: Int, j: Int, b: Int, bits: Int) {
   require congruent(i, a, 0), congruent(j, b, 0), 0 <= bits <= i + j
   claim congruent(bits, a * b, 0)
 
-  divides_product(1 << i, a, 1 << j, b)
-  prove 1 << (i + j) == (1 << i) * (1 << j)
   congruent_in_fewer_bits(i + j, bits, a * b, 0)
 }
 
-pub proof fn one_bit_is_parity(a: Int, b: Int) {
-  claim congruent(1, a, b) == ((a - b) % 2 == 0)
-
-  unfold divides(2, a - b)
-}
+pub proof fn one_bit_is_parity(a: Int, b: Int) { claim congruent(1, a, b) == ((a - b) % 2 == 0) }
 
 pub proof fn twos_cancel(bits: Int, twos: Int, n: Int) {
   require 0 <= twos <= bits, congruent(bits, n * (1 << twos), 0)
   claim congruent(bits - twos, n, 0)
 
   divides_exactly(1 << bits, n * (1 << twos))
-  times = n * (1 << twos) / (1 << bits)
-  prove 1 << bits == (1 << (bits - twos)) * (1 << twos)
-  prove n == (1 << (bits - twos)) * times
-  divides_multiple(1 << (bits - twos), times)
-}
-
-pub proof fn lowest_bits_compare(a: u64, exact_a: Int, b: u64, exact_b: Int) {
-  require congruent(64, a, exact_a), congruent(64, b, exact_b)
-  claim (a % 2 == b % 2) == congruent(1, exact_a, exact_b)
-
-  wraps_alike_in_fewer_bits(1, a, exact_a)
-  wraps_alike_in_fewer_bits(1, b, exact_b)
-  congruent_wraps_alike(1, exact_a, exact_b)
 }

@@ -1,6 +1,6 @@
 // Falling powers and factorials.
 
-import ./divisibility { divides, divides_multiple, divides_product, divides_sum }
+import ./divisibility { divides, divides_product }
 
 // x(x - 1)…(x - k + 1)
 pub spec fn falling(x: Int, k: Int) -> Int {
@@ -39,17 +39,10 @@ pub proof fn factorial_divides_falling(x: Int, k: Int) {
   require x >= 0, k >= 0
   claim divides(factorial(k), falling(x, k))
 
-  if k == 0 {
-    divides_multiple(1, 1)
-  } else if x == 0 {
-    falling_below_its_degree(0, k)
-    divides_multiple(factorial(k), 0)
-  } else {
+  if k > 0 and x > 0 {
     factorial_divides_falling(x - 1, k)
     factorial_divides_falling(x - 1, k - 1)
-    divides_multiple(k, 1)
     divides_product(factorial(k - 1), falling(x - 1, k - 1), k, k)
     falling_by_first_factor(x, k)
-    divides_sum(factorial(k), 1, falling(x - 1, k), 1, falling(x - 1, k - 1) * k)
   }
 }

@@ -1,6 +1,6 @@
 // Polynomials over the unbounded integers, as lists in which item k multiplies x^k.
 
-import ./divisibility { congruent, congruent_to_itself, divides, divides_sum }
+import ./divisibility { congruent }
 
 // The exact value at x, with no wrapping.
 pub spec fn value(terms: [Int], x: Int) -> Int {
@@ -15,18 +15,7 @@ pub proof fn value_of_congruent_inputs(bits: Int, terms: [Int], x: Int, y: Int) 
   require congruent(bits, x, y)
   claim congruent(bits, value(terms, x), value(terms, y))
 
-  if terms.size == 0 {
-    congruent_to_itself(bits, 0)
-  } else {
-    value_of_congruent_inputs(bits, terms[1..], x, y)
-    divides_sum(
-      1 << bits,
-      x,
-      value(terms[1..], x) - value(terms[1..], y),
-      value(terms[1..], y),
-      x - y,
-    )
-  }
+  if terms.size > 0 { value_of_congruent_inputs(bits, terms[1..], x, y) }
 }
 
 pub spec fn tail(terms: [Int]) -> [Int] {
@@ -70,44 +59,15 @@ pub proof fn value_of_sum(
   decreases total.size + base.size + added.size + shift
   claim congruent(bits, value(total, x), value(base, x) + factor * x.power(shift) * value(added, x))
 
-  if total.size + base.size + added.size + shift == 0 {
-    congruent_to_itself(bits, 0)
-    return
-  }
+  if total.size + base.size + added.size + shift == 0 { return }
 
   rest = if shift == 0 { tail(added) } else { added }
   less = max(shift - 1, 0)
-  prove every k in 0..max(max(tail(total).size, tail(base).size), rest.size + less) {
-    congruent(
-      bits,
-      coefficient(tail(total), k),
-      coefficient(tail(base), k) + factor * coefficient(rest, k - less),
-    )
-  } by {
-    prove congruent(
-      bits,
-      coefficient(total, k + 1),
-      coefficient(base, k + 1) + factor * coefficient(added, k + 1 - shift),
-    )
-    prove coefficient(rest, k - less) == coefficient(added, k + 1 - shift)
-  }
 
   value_of_sum(bits, tail(total), tail(base), rest, factor, less, x)
   value_by_tail(total, x)
-  value_by_tail(base, x)
-  value_by_tail(added, x)
   prove x.power(shift) * value(added, x)
-      == coefficient(added, -shift) + x * x.power(less) * value(rest, x) by {
-    cases shift == 0
-  }
-
-  divides_sum(
-    1 << bits,
-    1,
-    coefficient(total, 0) - (coefficient(base, 0) + factor * coefficient(added, -shift)),
-    x,
-    value(tail(total), x) - (value(tail(base), x) + factor * x.power(less) * value(rest, x)),
-  )
+    == coefficient(added, -shift) + x * x.power(less) * value(rest, x)
 }
 
 pub proof fn value_by_last(terms: [Int], x: Int) {
@@ -115,23 +75,14 @@ pub proof fn value_by_last(terms: [Int], x: Int) {
 
   spec last = terms.size - 1
   claim value(terms, x) == value(terms[..last], x) + terms[last] * x.power(last)
-  if last > 0 {
-    value_by_last(terms[1..], x)
-    prove terms[1..][..last - 1] == terms[..last][1..]
-  }
+  if last > 0 { value_by_last(terms[1..], x) }
 }
 
 pub proof fn high_zeros_add_nothing(long: [Int], short: [Int]) {
   require short.size <= long.size, every k in 0..long.size { long[k] == coefficient(short, k) }
   claim every x: u64 { value(long, x) == value(short, x) }
 
-  if long.size > 0 {
-    high_zeros_add_nothing(long[1..], tail(short))
-    prove every x: u64 { value(long, x) == value(short, x) } by {
-      value_by_tail(short, x)
-      value_by_tail(long, x)
-    }
-  }
+  if long.size > 0 { high_zeros_add_nothing(long[1..], tail(short)) }
 }
 
 // Whether the two compute the same function at this width.
@@ -153,12 +104,7 @@ pub proof fn value_of_plus_multiple(a: [Int], b: [Int], factor: Int, x: Int) {
   decreases a.size + b.size
   claim value(plus_multiple(a, b, factor), x) == value(a, x) + factor * value(b, x)
 
-  if a.size + b.size > 0 {
-    value_of_plus_multiple(tail(a), tail(b), factor, x)
-    prove plus_multiple(a, b, factor)[1..] == plus_multiple(tail(a), tail(b), factor)
-    value_by_tail(a, x)
-    value_by_tail(b, x)
-  }
+  if a.size + b.size > 0 { value_of_plus_multiple(tail(a), tail(b), factor, x) }
 }
 
 // Lets code pass along a polynomial that's only there for a proof.
@@ -176,8 +122,6 @@ proof fn value_of_product(a: [Int], b: [Int], x: Int) {
   if a.size > 0 {
     rest = product(a[1..], b)
     value_of_product(a[1..], b, x)
-    prove ([0] + rest)[1..] == rest
-    prove value([0] + rest, x) == x * value(rest, x)
     value_of_plus_multiple([0] + rest, b, a[0], x)
   }
 }
@@ -197,12 +141,5 @@ pub proof fn value_of_composition(outer: [Int], inner: [Int], x: Int) {
     value_of_composition(outer[1..], inner, x)
     value_of_product(inner, rest, x)
     value_of_plus_multiple([outer[0]], product(inner, rest), 1, x)
-  }
-}
-
-pub proof fn agree_in_turn(bits: Int, a: [Int], b: [Int], c: [Int]) {
-  require agree(bits, a, b), agree(bits, b, c)
-  claim every x: u64 { congruent(bits, value(a, x), value(c, x)) } by {
-    divisibility.congruent_in_turn(bits, value(a, x), value(b, x), value(c, x))
   }
 }

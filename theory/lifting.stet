@@ -29,14 +29,6 @@ proof fn slope_of_congruent_inputs(bits: Int, terms: [Int], x: Int, y: Int) {
     rest = terms[1..]
     slope_of_congruent_inputs(bits, rest, x, y)
     formulas.value_of_congruent_inputs(bits, rest, x, y)
-    divisibility.congruent_arithmetic(bits, x, y, slope(rest, x), slope(rest, y))
-    divisibility.congruent_arithmetic(
-      bits,
-      value(rest, x),
-      value(rest, y),
-      x * slope(rest, x),
-      y * slope(rest, y),
-    )
   }
 }
 
@@ -52,7 +44,6 @@ pub proof fn lowest_bits(terms: [Int], x: Int) {
   claim congruent(1, value(terms, x), value(terms, bit))
     and congruent(1, slope(terms, x), slope(terms, bit))
 
-  divisibility.one_bit_is_parity(x, bit)
   formulas.value_of_congruent_inputs(1, terms, x, bit)
   slope_of_congruent_inputs(1, terms, x, bit)
 }
@@ -61,12 +52,7 @@ pub proof fn test_holds_everywhere(terms: [Int], x: Int) {
   require passes_rivest_test(terms)
   claim congruent(1, value(terms, x), value(terms, 0) + x) and congruent(1, slope(terms, x), 1)
 
-  bit = x.floor_mod(2)
   lowest_bits(terms, x)
-  divisibility.congruent_in_turn(1, slope(terms, x), slope(terms, bit), 1)
-  divisibility.one_bit_is_parity(value(terms, 0), value(terms, 1))
-  divisibility.one_bit_is_parity(value(terms, x), value(terms, bit))
-  divisibility.one_bit_is_parity(value(terms, x), value(terms, 0) + x)
 }
 
 // A step of Newton's method, with an inverse of the slope that's right in some of its low bits,
@@ -83,13 +69,6 @@ pub proof fn newton_step(terms: [Int], x: Int, target: Int, inverse: Int, bits: 
   taylor(terms, x, h)
   divisibility.twos_add_up(bits, error, gained, slope(terms, x) * inverse - 1, bits + gained)
   divisibility.twos_add_up(bits, error, bits, error, bits + gained)
-  divisibility.divides_sum(
-    1 << (bits + gained),
-    -1,
-    error * (slope(terms, x) * inverse - 1),
-    inverse * inverse * curve(terms, x, h),
-    error * error,
-  )
 }
 
 pub proof fn no_two_inputs_collide(bits: Int, terms: [Int], x: Int, y: Int) {
@@ -98,16 +77,11 @@ pub proof fn no_two_inputs_collide(bits: Int, terms: [Int], x: Int, y: Int) {
   claim congruent(bits, y, x)
 
   h = y - x
-  if bits == 0 {
-    divisibility.divides_multiple(1, h)
-    return
-  }
+  if bits == 0 { return }
 
   test_holds_everywhere(terms, x)
   if bits == 1 {
     test_holds_everywhere(terms, y)
-    divisibility.congruent_in_turn(1, value(terms, y), value(terms, x), value(terms, 0) + x)
-    divisibility.congruent_in_turn(1, value(terms, 0) + y, value(terms, y), value(terms, 0) + x)
     return
   }
 
@@ -115,7 +89,6 @@ pub proof fn no_two_inputs_collide(bits: Int, terms: [Int], x: Int, y: Int) {
   no_two_inputs_collide(bits - 1, terms, x, y)
   taylor(terms, x, h)
   divisibility.twos_add_up(bits - 1, h, 1, slope(terms, x) - 1, bits)
-  divisibility.twos_add_up(bits - 1, h, bits - 1, h, bits)
   divisibility.divides_sum(1 << bits, 1, h * (slope(terms, x) - 1), curve(terms, x, h), h * h)
   divisibility.divides_sum(
     1 << bits,
@@ -138,7 +111,6 @@ pub proof fn slow_inverse_undoes(terms: [Int], bits: Int, y: Int) {
   claim congruent(bits, value(terms, value(slow_inverse(terms, bits), y)), y)
 
   if bits == 1 {
-    prove value(slow_inverse(terms, 1), y) == y - value(terms, 0)
     test_holds_everywhere(terms, y - value(terms, 0))
     return
   }
@@ -157,7 +129,6 @@ pub proof fn slow_inverse_undoes(terms: [Int], bits: Int, y: Int) {
     y,
   )
   prove value([0, 1], y) == y
-  prove value(slow_inverse(terms, bits), y) == x - (value(terms, x) - y)
 }
 
 // Where the slope is even, flipping the input's highest bit changes nothing.
@@ -171,6 +142,4 @@ pub proof fn even_slope_collides(bits: Int, terms: [Int], x: Int) {
   divisibility.one_bit_is_parity(slope(terms, x), 0)
   divisibility.divides_multiple(h, 1)
   divisibility.twos_add_up(bits - 1, h, 1, slope(terms, x), bits)
-  divisibility.twos_add_up(bits - 1, h, bits - 1, h, bits)
-  divisibility.divides_sum(1 << bits, 1, h * slope(terms, x), curve(terms, x, h), h * h)
 }

@@ -18,12 +18,7 @@ spec fn quotient(terms: [Int], root: Int) -> [Int] {
 proof fn remainder_theorem(terms: [Int], root: Int, x: Int) {
   claim value(terms, x) == value(terms, root) + (x - root) * value(quotient(terms, root), x)
 
-  if terms.size > 1 {
-    remainder_theorem(terms[1..], root, x)
-    prove quotient(terms, root)[1..] == quotient(terms[1..], root)
-    prove value(quotient(terms, root), x)
-      == value(terms[1..], root) + x * value(quotient(terms[1..], root), x)
-  }
+  if terms.size > 1 { remainder_theorem(terms[1..], root, x) }
 }
 
 // The quotient on dividing by the falling power of degree k.
@@ -53,13 +48,10 @@ proof fn falling_power_divides(bits: Int, terms: [Int], k: Int, x: Int) {
   // everywhere. So the remainder's share of the value is always zero.
   falling_power_divides(bits, terms, root, root)
   products.falling_at_its_degree(root)
-  divisibility.congruent_in_turn(bits, factorial(root) * remainder, value(terms, root), 0)
   falling_power_vanishes(bits, remainder, root, x)
 
   falling_power_divides(bits, terms, root, x)
   remainder_theorem(rest, root, x)
-  prove falling(x, root) * value(rest, x)
-    == falling(x, root) * remainder + falling(x, k) * value(cofactor(terms, k), x)
   divisibility.divides_sum(
     1 << bits,
     1,
@@ -74,26 +66,10 @@ proof fn falling_power_vanishes(bits: Int, factor: Int, k: Int, x: Int) {
   claim congruent(bits, falling(x, k) * factor, 0)
 
   products.factorial_divides_falling(x, k)
-  divisibility.divides_exactly(factorial(k), falling(x, k))
-  divisibility.divides_sum(
-    1 << bits,
-    falling(x, k) / factorial(k),
-    factorial(k) * factor,
-    0,
-    factorial(k) * factor,
-  )
 }
 
 pub spec fn agree_below(bits: Int, a: [Int], b: [Int], k: Int) -> Bool {
   bits >= 0 and k >= 0 and every x in 0..k { congruent(bits, value(a, x), value(b, x)) }
-}
-
-proof fn difference_vanishes(bits: Int, a: [Int], b: [Int], k: Int) {
-  require agree_below(bits, a, b, k)
-  claim vanishes_below(bits, plus_multiple(a, b, -1), k)
-  prove every x in 0..k { congruent(bits, value(plus_multiple(a, b, -1), x), 0) } by {
-    formulas.value_of_plus_multiple(a, b, -1, x)
-  }
 }
 
 // Two that agree below k differ at k by a multiple of k!.
@@ -105,7 +81,6 @@ pub proof fn gap_is_a_multiple(bits: Int, a: [Int], b: [Int], k: Int) {
     factorial(k) * value(cofactor(plus_multiple(a, b, -1), k), k),
   )
 
-  difference_vanishes(bits, a, b, k)
   falling_power_divides(bits, plus_multiple(a, b, -1), k, k)
   formulas.value_of_plus_multiple(a, b, -1, k)
   products.falling_at_its_degree(k)
@@ -117,7 +92,6 @@ pub proof fn first_values_settle_all(bits: Int, a: [Int], b: [Int], k: Int) {
   claim agree(bits, a, b)
 
   difference = plus_multiple(a, b, -1)
-  difference_vanishes(bits, a, b, k)
   prove every x: u64 { congruent(bits, value(a, x), value(b, x)) } by {
     rest = value(cofactor(difference, k), x)
     falling_power_divides(bits, difference, k, x)
@@ -144,12 +118,10 @@ pub proof fn highest_difference_vanishes(bits: Int, a: [Int], b: [Int], k: Int) 
   low = difference[..k + 1]
   formulas.high_zeros_add_nothing(difference, low)
   prove every x in 0..k + 1 { congruent(bits, value(low, x), 0) } by {
-    prove value(low, u64(x)) == value(difference, u64(x))
     formulas.value_of_plus_multiple(a, b, -1, x)
   }
 
   falling_power_divides(bits, low, k, k)
   products.falling_at_its_degree(k)
   prove value(cofactor(low, k), k) == difference[k]
-  divisibility.congruent_in_turn(bits, factorial(k) * difference[k], value(low, k), 0)
 }

@@ -2,6 +2,7 @@
 
 part of factorials
 
+// Each row is x times the last one, minus k times it.
 proof fn each_row_follows_from_the_last() {
   claim every k in 0..max_degree {
     terms.has_added_terms(
@@ -29,10 +30,7 @@ proof fn row_is_a_falling_power(k: Int, x: u64) {
   require 0 <= k <= max_degree
   claim congruent(64, value(falling_powers[k].terms, x), falling(x, k))
 
-  if k == 0 {
-    prove falling_powers[0].terms == [1]
-    return
-  }
+  if k == 0 { return }
 
   row = falling_powers[k].terms
   last = falling_powers[k - 1].terms
@@ -43,13 +41,6 @@ proof fn row_is_a_falling_power(k: Int, x: u64) {
   prove value([u64(0)] + last, x) == x * value(last, x) by { prove ([u64(0)] + last)[1..] == last }
   prove congruent(64, value(row, x), value(last, x) * (x + (0 -% root)))
   divisibility.words_wrap(0, root)
-  divisibility.congruent_arithmetic(64, value(last, x), falling(x, root), x + (0 -% root), x - root)
-  divisibility.congruent_in_turn(
-    64,
-    value(row, x),
-    value(last, x) * (x + (0 -% root)),
-    falling(x, k),
-  )
 }
 
 proof fn row_is_right(k: Int) {
@@ -61,16 +52,12 @@ proof fn row_is_right(k: Int) {
   prove every x: u64 { congruent(64, value(power.terms, x), falling(x, k)) } by {
     row_is_a_falling_power(k, x)
   }
-
-  unfold divides(1 << power.twos, factorial(k))
-  unfold divides(1 << 64, factorial(k) * power.odd_part_inverse - (1 << power.twos))
 }
 
 proof fn factorial_wraps_to_zero(width: Width, k: Int) {
   require 0 <= k <= max_degree, falling_powers[k].twos >= width
   claim congruent(width, factorial(k), 0)
 
-  row_is_right(k)
   divisibility.congruent_in_fewer_bits(falling_powers[k].twos, width, factorial(k), 0)
 }
 

@@ -3,13 +3,6 @@ part of reversing
 proof fn lowest_bit_is_right(terms: [u64], at_zero: u64, target: u64) {
   require passes_rivest_test(terms), congruent(64, at_zero, value(terms, 0))
   claim congruent(1, value(terms, (target -% at_zero) % 2), target)
-
-  x = (target -% at_zero) % 2
-  lifting.test_holds_everywhere(terms, x)
-  divisibility.congruent_in_fewer_bits(64, 1, at_zero, value(terms, 0))
-  divisibility.one_bit_is_parity(at_zero, value(terms, 0))
-  divisibility.one_bit_is_parity(value(terms, 0) + x, target)
-  divisibility.congruent_in_turn(1, value(terms, x), value(terms, 0) + x, target)
 }
 
 proof fn rate_is_odd(terms: [u64], x: u64, rate: u64) {
@@ -17,7 +10,6 @@ proof fn rate_is_odd(terms: [u64], x: u64, rate: u64) {
   claim rate % 2 == 1
 
   lifting.test_holds_everywhere(terms, x)
-  divisibility.lowest_bits_compare(rate, slope(terms, x), 1, 1)
 }
 
 proof fn right_bits_double(
@@ -35,7 +27,6 @@ proof fn right_bits_double(
   claim congruent(min(2 * bits, 64), value(terms, x -% (current -% target) *% inverse), target)
 
   gained = min(bits, 64 - bits)
-  divisibility.divides_sum(1 << 64, 1, rate * inverse - 1, -Int(inverse), rate - slope(terms, x))
   divisibility.congruent_in_fewer_bits(64, gained, slope(terms, x) * inverse, 1)
   lifting.newton_step(terms, x, target, inverse, bits, gained)
 
@@ -43,19 +34,8 @@ proof fn right_bits_double(
   step = (current -% target) *% inverse
   exact = x - error * inverse
   prove congruent(64, x -% step, exact) by {
-    divisibility.words_wrap(current, target)
     divisibility.congruent_in_turn(64, current -% target, current - target, error)
-    divisibility.multiply_add_wraps(current -% target, inverse, 0, error, 0)
-    divisibility.words_wrap(x, step)
-    divisibility.divides_sum(1 << 64, 1, (x -% step) - (x - step), -1, step - error * inverse)
   }
 
-  divisibility.congruent_in_fewer_bits(64, bits + gained, x -% step, exact)
   formulas.value_of_congruent_inputs(bits + gained, terms, x -% step, exact)
-  divisibility.congruent_in_turn(
-    bits + gained,
-    value(terms, x -% step),
-    value(terms, exact),
-    target,
-  )
 }

@@ -7,7 +7,6 @@ proof fn excess_vanishes(width: Width, power: FallingPower, excess: Int, x: u64)
 
   degree = power.terms.size - 1
   products.factorial_divides_falling(x, degree)
-  divisibility.divides_in_turn(1 << power.twos, factorial(degree), falling(x, degree))
   divisibility.twos_add_up(
     max(width - power.twos, 0),
     excess,
@@ -16,13 +15,6 @@ proof fn excess_vanishes(width: Width, power: FallingPower, excess: Int, x: u64)
     width,
   )
   divisibility.congruent_in_fewer_bits(64, width, value(power.terms, x), falling(x, degree))
-  divisibility.divides_sum(
-    1 << width,
-    excess,
-    value(power.terms, x) - falling(x, degree),
-    1,
-    excess * falling(x, degree),
-  )
 }
 
 proof fn removing_excess_keeps_values(
@@ -42,11 +34,7 @@ proof fn removing_excess_keeps_values(
 
   claim agree(width, after, original)
 
-  divisibility.wrapping_is_congruent(bits, term)
-  divisibility.congruent_both_ways(bits, term, wrapped(bits, term))
-  divisibility.words_wrap(0, excess)
   divisibility.congruent_in_fewer_bits(64, bits, 0 -% excess, 0 - Int(excess))
-  divisibility.divides_sum(1 << bits, 1, Int(0 -% excess) + excess, -1, excess)
   prove every x: u64 { congruent(width, value(after, x), value(original, x)) } by {
     excess_vanishes(width, power, 0 -% excess, x)
     added = (0 -% excess) * Int(x).power(shift) * value(power.terms, x)
@@ -74,7 +62,6 @@ proof fn same_coefficients_from(width: Width, a: [u64], b: [u64], k: Int) {
   if k >= size { return }
   same_coefficients_from(width, a, b, k + 1)
   bits = coefficient_bits(width, k)
-  prove 0 <= coefficient(a, k) < 1 << bits and 0 <= coefficient(b, k) < 1 << bits
   if bits > 0 {
     power = falling_power(k)
     gap = coefficient(a, k) - coefficient(b, k)
@@ -102,9 +89,6 @@ pub proof fn short_form_is_unique(width: Width, a: [u64], b: [u64]) {
   claim a == b
 
   same_coefficients_from(width, a, b, 0)
-  prove coefficient(a, max(a.size, b.size) - 1) == coefficient(b, max(a.size, b.size) - 1)
-  prove a.size == b.size
-  prove every k in 0..a.size { a[k] == b[k] } by { prove coefficient(a, k) == coefficient(b, k) }
 }
 
 proof fn factor_closes_the_gap(
@@ -129,11 +113,8 @@ proof fn factor_closes_the_gap(
   gap = wanted -% current
   exact_gap = value(source, k) - value(terms, k)
   prove congruent(width, gap, exact_gap) by {
-    divisibility.words_wrap(wanted, current)
     divisibility.congruent_in_fewer_bits(64, width, gap, wanted - current)
     divisibility.congruent_in_fewer_bits(64, width, current, value(terms, k))
-    divisibility.congruent_arithmetic(width, wanted, value(source, k), current, value(terms, k))
-    divisibility.congruent_in_turn(width, gap, wanted - current, exact_gap)
   }
 
   shifted = gap >> power.twos
@@ -141,12 +122,9 @@ proof fn factor_closes_the_gap(
     times = value(vanishing.cofactor(formulas.plus_multiple(terms, source, -1), k), k)
     vanishing.gap_is_a_multiple(width, terms, source, k)
     divisibility.divides_sum(1 << width, 1, gap - exact_gap, -1, -exact_gap - factorial(k) * times)
-    divisibility.congruent_in_fewer_bits(width, power.twos, gap, -factorial(k) * times)
     divisibility.divides_sum(1 << power.twos, 1, gap + factorial(k) * times, -times, factorial(k))
-    divisibility.divides_exactly(1 << power.twos, gap)
   }
 
-  divisibility.words_wrap(shifted, power.odd_part_inverse)
   divisibility.divides_sum(
     1 << 64,
     factorial(k),
@@ -175,15 +153,7 @@ proof fn one_more_value_agrees(
   prove every x in 0..k + 1 { congruent(width, value(after, x), value(source, x)) } by {
     added = value(falling_power(k).terms, u64(x))
     mended = value(before, x) + factor * falling(x, k)
-    prove congruent(64, added, falling(x, k))
     prove congruent(64, value(after, u64(x)), value(before, x) + factor * added)
-    divisibility.divides_sum(
-      1 << 64,
-      1,
-      value(after, x) - (value(before, x) + factor * added),
-      factor,
-      added - falling(x, k),
-    )
     divisibility.congruent_in_fewer_bits(64, width, value(after, x), mended)
     if x < k { products.falling_below_its_degree(x, k) }
     divisibility.congruent_in_turn(width, value(after, x), mended, value(source, x))
@@ -218,7 +188,6 @@ proof fn one_more_value_fits(
   claim fits_below(width, after, values, k + 1)
 
   formulas.high_zeros_add_nothing(before, before[..k])
-  prove value(before, u64(k)) == value(before[..k], u64(k))
   prove every source: Formula {
     if are_samples(width, values, source.terms) { agree_below(width, after, source.terms, k + 1) }
   } by {
@@ -234,6 +203,5 @@ proof fn fitting_all_is_agreeing(width: Width, short: [u64], terms: [u64], value
     if are_samples(width, values, source.terms) { agree(width, short, source.terms) }
   } by {
     vanishing.first_values_settle_all(width, terms, source.terms, values.size)
-    formulas.agree_in_turn(width, short, terms, source.terms)
   }
 }

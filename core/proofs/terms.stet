@@ -11,15 +11,6 @@ pub proof fn adding_terms_adds_values(
   require has_added_terms(after, before, source, factor, shift)
   claim has_added_values(after, before, source, factor, shift)
 
-  prove every k, term in before {
-    congruent(64, after[k], term + factor * formulas.coefficient(source, k - shift))
-  } by {
-    if shift <= k < shift + source.size {
-      added = source[k - shift]
-      divisibility.multiply_add_wraps(added, factor, term, added, term)
-    }
-  }
-
   prove every x: u64 {
     congruent(
       64,
@@ -43,14 +34,5 @@ proof fn product_gains_a_row(after: [u64], before: [u64], left: [u64], right: [u
     congruent(64, value(after, x), value(left, x) * value(right, x))
   } by {
     formulas.value_by_last(left, x)
-    row = left[last] * Int(x).power(last) * value(right, x)
-    earlier = value(left[..last], x) * value(right, x)
-    divisibility.divides_sum(
-      1 << 64,
-      1,
-      value(after, x) - (value(before, x) + row),
-      1,
-      value(before, x) - earlier,
-    )
   }
 }

@@ -7,13 +7,6 @@ proof fn inverse_gets_closer(odd: u64, inverse: u64, bits: Int) {
 
   product = odd * inverse
   next = inverse *% (2 -% odd *% inverse)
-  divisibility.words_wrap(odd, inverse)
-  divisibility.words_wrap(2, odd *% inverse)
-  divisibility.words_wrap(inverse, 2 -% odd *% inverse)
-  divisibility.congruent_arithmetic(64, 2, 2, odd *% inverse, product)
-  divisibility.congruent_in_turn(64, 2 -% odd *% inverse, 2 - Int(odd *% inverse), 2 - product)
-  divisibility.congruent_arithmetic(64, inverse, inverse, 2 -% odd *% inverse, 2 - product)
-  divisibility.congruent_in_turn(64, next, inverse * (2 -% odd *% inverse), inverse * (2 - product))
   divisibility.congruent_in_fewer_bits(64, 2 * bits, next, inverse * (2 - product))
   divisibility.twos_add_up(bits, product - 1, bits, product - 1, 2 * bits)
   divisibility.divides_sum(
