@@ -63,3 +63,9 @@ test "no degree reaches the first n whose factorial wraps to zero" {
   expect Polynomial(width, List.filled(n - 1, u64(0)) + [1]).degree() == n - 1
   expect Polynomial(width, model.random_words(1, 200)).coefficients.size <= n
 }
+
+test "a polynomial of degree 100,000" {
+  coefficients = model.random_words(1, 100_001)
+  p = Polynomial(64, coefficients)
+  for x in model.random_words(2, 4) { expect p.evaluate(x) == model.value(64, coefficients, x) }
+}

@@ -38,6 +38,7 @@ test inverse {
   1, [1, 0, 1]     => [1, 1]
   8, [1, 3]        => [85, 171]
   32, [0, 1664525] => [0, 4276115653]
+  8, [7, 3, 16]    => [35, 203, 80]  // README.md's example
   8, [0, 1, 16]    => [0, 129, 112]  // x - 16x^2
   8, [0, 1, 1]     => none
   64, []           => none
