@@ -38,3 +38,34 @@ pub fn random_words(seed: u64, count: Size) -> List<u64> {
 pub fn visits_every_value(width: Narrow, coefficients: [u64]) -> Bool {
   outputs(width, coefficients).sorted() == inputs(width)
 }
+
+// Reads a formula such as "2x^2 + x + 7" into its terms, from left to right, each as a coefficient
+// and a power.
+pub fn terms_in(formula: Str) -> List<(u64, Int)> {
+  formula.split_text(" + ").map(term => read_term(term) else panic("not a term"))
+}
+
+fn read_term(term: Str) -> (u64, Int)? {
+  (digits, after_x) = term.cut('x')
+  exponent = after_x else return (try digits.to_u64(), 0)
+  coefficient = if digits.is_empty() { 1 } else { try digits.to_u64() }
+  power = if exponent.is_empty() {
+    1
+  } else {
+    try (try exponent.strip_prefix("^")).parse_digits(10)
+  }
+
+  (coefficient, power)
+}
+
+// What someone gets by working out the formula as it's written.
+pub fn value_of_formula(width: Int, formula: Str, x: u64) -> u64 {
+  var total: u64 = 0
+  for (coefficient, power) in terms_in(formula) {
+    var term = coefficient
+    for _ in 0..power { term *%= x }
+    total +%= term
+  }
+
+  wrapped(width, total)
+}
