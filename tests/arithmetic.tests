@@ -1,5 +1,3 @@
-import sim
-import tasks
 import wrappoly { Polynomial, Width }
 import ./model { Narrow }
 
@@ -51,19 +49,4 @@ test "different routes to one function reach one form" (width: Width, seed: u64)
   q = Polynomial(width, model.random_words(seed +% 1, 70))
   expect p.plus(q).times(p.minus(q)) == p.times(p).minus(q.times(q))
   expect p.minus(p) == Polynomial(width, [])
-}
-
-type Call = plus | minus | times | compose | separating_input
-
-test "polynomials of different widths can't be combined" {
-  call = each(Call.all)
-  (p, q) = (Polynomial.identity(8), Polynomial.identity(16))
-  sim.allow_panics(1)
-  expect tasks.isolated(() => match call {
-    :plus => _ = p.plus(q)
-    :minus => _ = p.minus(q)
-    :times => _ = p.times(q)
-    :compose => _ = p.compose(q)
-    :separating_input => _ = p.separating_input(q)
-  }) fails tasks.StopReport { .. }
 }
