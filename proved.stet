@@ -3,6 +3,7 @@
 
 import ./theory/divisibility { wrapped }
 import ./theory/formulas { value }
+import ./theory/notation { read_formula }
 import ./wrappoly { Polynomial }
 
 pub proof fn equal_exactly_when_they_agree(p: Polynomial, q: Polynomial) {
@@ -34,4 +35,9 @@ pub proof fn the_short_form_is_shortest(p: Polynomial, other: [u64]) {
   claim p.coefficients.size <= other.size
 
   equal_exactly_when_they_agree(p, Polynomial(p.width, other))
+}
+
+// Someone who works out the printed formula, and wraps the answer, gets what `evaluate` does.
+pub proof fn the_text_computes_the_function(p: Polynomial, x: u64) {
+  claim read_formula("{p}", x) is some(exact) and wrapped(p.width, exact) == p.evaluate(x)
 }

@@ -17,6 +17,7 @@ import ./core/words { low_bits, minus_one }
 import ./theory/divisibility { congruent, wrapped }
 import ./theory/formulas { Formula, agree, value }
 import ./theory/lifting { passes_rivest_test }
+import ./theory/notation { is_unbroken, read_formula, read_sum, read_term }
 import ./theory/vanishing
 
 // A number of bits, from 1 to 64.
@@ -35,11 +36,19 @@ pub Polynomial is Equal
 // Prints the short form, highest power first, as in "2x^2 + x + 7".
 pub Polynomial is Shown {
   fn text(self) -> Text {
+    claim terminates
+    claim every x: u64 { read_formula(result, x) == some(value(@coefficients, x)) }
+
     var parts = List<Text>()
     for power, coefficient in reverse @coefficients {
+      invariant are_terms_from(parts, @coefficients, power)
+
+      spec before = parts
       if coefficient != 0 { parts.push(term_text(coefficient, power)) }
+      proof one_more_term_is_read(parts, before, @coefficients, power)
     }
 
+    proof all_terms_are_read(parts, @coefficients)
     if parts.is_empty() { "0" } else { parts.join(" + ") }
   }
 }
@@ -237,7 +246,10 @@ fn reduced(width: Width, take coefficients: List<u64>) -> Polynomial {
   Polynomial { width, coefficients: short }
 }
 
-fn term_text(coefficient: u64, power: Int) -> Text {
+fn term_text(coefficient: u64, power: Size) -> Text {
+  claim is_term(result, coefficient, power)
+
+  proof terms_are_read_back(coefficient, power)
   if power == 0 { return "{coefficient}" }
   variable = if power == 1 { "x" } else { "x^{power}" }
   if coefficient == 1 { variable } else { "{coefficient}{variable}" }
