@@ -1,10 +1,12 @@
 // The laws that take more than one call to state. This file is only here for its proofs, and the
 // package's users can't import it.
 
-import ./theory/divisibility { wrapped }
+import ./core/factorials
+import ./theory/divisibility { divides, wrapped }
+import ./theory/falling { factorial }
 import ./theory/formulas { value }
 import ./theory/notation { read_formula }
-import ./wrappoly { Polynomial }
+import ./wrappoly { Polynomial, Width }
 
 pub proof fn equal_exactly_when_they_agree(p: Polynomial, q: Polynomial) {
   require p.width == q.width
@@ -40,4 +42,37 @@ pub proof fn the_short_form_is_shortest(p: Polynomial, other: [u64]) {
 // Someone who works out the printed formula, and wraps the answer, gets what `evaluate` does.
 pub proof fn the_text_computes_the_function(p: Polynomial, x: u64) {
   claim read_formula("{p}", x) is some(exact) and wrapped(p.width, exact) == p.evaluate(x)
+}
+
+// These numbers are README.md's, so a slip in the table of factorials can't change them too.
+pub proof fn short_forms_have_few_coefficients(p: Polynomial) {
+  spec size = p.coefficients.size
+  claim if p.width <= 8 { size <= 10 }
+  claim if p.width <= 16 { size <= 18 }
+  claim if p.width <= 32 { size <= 34 }
+  claim size <= 66
+}
+
+// README.md's limit on each coefficient, in terms of the factorial itself.
+pub proof fn coefficients_drop_the_factorials_twos(p: Polynomial, k: Int, twos: Int) {
+  require 0 <= k < p.coefficients.size, twos >= 0, divides(1 << twos, factorial(k))
+  claim twos < p.width and p.coefficients[k] < 1 << (p.width - twos)
+
+  last = p.coefficients.size - 1
+  factorials.no_two_is_missed(k, twos)
+  prove factorials.falling_power(last).twos < p.width
+  prove factorials.falling_power(k).twos <= factorials.falling_power(last).twos
+}
+
+// NOTES.md promises that a formula that's already short stays as its author wrote it.
+pub proof fn a_short_formula_is_kept(p: Polynomial) {
+  claim Polynomial(p.width, p.coefficients) == p
+
+  equal_exactly_when_they_agree(p, Polynomial(p.width, p.coefficients))
+}
+
+pub proof fn widths_are_1_to_64(n: Int) { claim (Width.of(n) is not none) == (1 <= n <= 64) }
+
+pub proof fn different_widths_are_never_equal(p: Polynomial, q: Polynomial) {
+  claim if p == q { p.width == q.width }
 }

@@ -66,3 +66,15 @@ proof fn twos_never_fall() {
     every i in 0..j { falling_powers[i].twos <= falling_powers[j].twos }
   }
 }
+
+// The table counts all of a factorial's twos, and not only some.
+pub proof fn no_two_is_missed(k: Int, twos: Int) {
+  require 0 <= k <= max_degree, twos >= 0, divides(1 << twos, factorial(k))
+  claim twos <= falling_power(k).twos
+
+  counted = falling_powers[k].twos
+  prove every j, power in falling_powers { factorial(j) % (1 << (power.twos + 1)) != 0 }
+  if twos > counted {
+    divisibility.congruent_in_fewer_bits(twos, counted + 1, factorial(k), 0)
+  }
+}
