@@ -46,6 +46,7 @@ pub Polynomial is Shown {
 
     var parts = List<Text>()
     for power, coefficient in reverse @coefficients {
+      // The parts so far add up to the terms that are done.
       invariant are_terms_from(parts, @coefficients, power)
 
       spec before = parts
@@ -53,6 +54,7 @@ pub Polynomial is Shown {
       proof one_more_term_is_read(parts, before, @coefficients, power)
     }
 
+    // A reader who splits the text at each plus sign gets the same parts back.
     proof all_terms_are_read(parts, @coefficients)
     if parts.is_empty() { "0" } else { parts.join(" + ") }
   }

@@ -11,10 +11,7 @@ pub fn evaluate(terms: [u64], x: u64) -> u64 {
   claim congruent(64, result, value(terms, x))
 
   var total: u64 = 0
-  for at, term in reverse terms {
-    proof divisibility.multiply_add_wraps(total, x, term, value(terms[at + 1..], x), term)
-    total = total *% x +% term
-  }
+  for term in reverse terms { total = total *% x +% term }
 
   total
 }

@@ -134,7 +134,6 @@ proof fn samples_give_the_composition(
   expanded = Formula { terms: formulas.composition(outer.coefficients, inner.coefficients) }
   composition_evaluates(outer, inner)
   prove are_samples(width, values, expanded.terms)
-  agreeing_is_wrapping_alike(width, short, expanded.terms)
 }
 
 proof fn passing_means_no_collision(p: Polynomial, a: u64, b: u64) {
@@ -171,8 +170,6 @@ proof fn one_parity_misses_values(p: Polynomial) {
     lifting.lowest_bits(short, x)
     divisibility.wrapping_is_congruent(p.width, value(short, x))
     divisibility.congruent_in_fewer_bits(p.width, 1, p.evaluate(x), value(short, x))
-    divisibility.congruent_in_turn(1, p.evaluate(x), value(short, x), value(short, 0))
-    divisibility.one_bit_is_parity(p.evaluate(x), value(short, 0))
   }
 
   prove missed < 1 << p.width
@@ -273,13 +270,9 @@ proof fn terms_are_read_back(coefficient: Int, power: Int) {
   claim is_term("x", 1, 1) and is_term(digits + "x", coefficient, 1)
   claim is_term("x" + exponent, 1, power) and is_term(digits + "x" + exponent, coefficient, power)
 
+  // Both numbers are all digits, so a reader finds the x between them.
   notation.number_is_read_back(coefficient)
   notation.number_is_read_back(power)
-  prove exponent[1..] == decimal(power)
-  cut_join(digits, 'x', "")
-  cut_join(digits, 'x', exponent)
-  cut_join("", 'x', exponent)
-  cut_join("", 'x', "")
 }
 
 // Whether the parts add up to the terms in x^k and above.
@@ -305,7 +298,6 @@ proof fn one_more_term_is_read(after: [[u8]], before: [[u8]], coefficients: [u64
     read_sum(after, x) == some(value(coefficients, x) - value(coefficients[..k], x))
   } by {
     formulas.value_by_last(coefficients[..k + 1], x)
-    prove coefficients[..k + 1][..k] == coefficients[..k]
   }
 }
 
@@ -316,6 +308,7 @@ proof fn all_terms_are_read(parts: [[u8]], coefficients: [u64]) {
 
   claim every x: u64 { read_formula(text, x) == some(value(coefficients, x)) }
 
+  // Zero has no parts, and is printed as if it had one.
   if parts.is_empty() {
     notation.joined_terms_are_read_back(["0"])
   } else {

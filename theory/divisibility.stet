@@ -106,6 +106,4 @@ pub proof fn one_bit_is_parity(a: Int, b: Int) { claim congruent(1, a, b) == ((a
 pub proof fn twos_cancel(bits: Int, twos: Int, n: Int) {
   require 0 <= twos <= bits, congruent(bits, n * (1 << twos), 0)
   claim congruent(bits - twos, n, 0)
-
-  divides_exactly(1 << bits, n * (1 << twos))
 }

@@ -85,9 +85,10 @@ pub proof fn no_two_inputs_collide(bits: Int, terms: [Int], x: Int, y: Int) {
     return
   }
 
-  divisibility.congruent_in_fewer_bits(bits, bits - 1, value(terms, y), value(terms, x))
   no_two_inputs_collide(bits - 1, terms, x, y)
   taylor(terms, x, h)
+
+  // The slope is odd and h * h wraps to zero, so the values differ by h itself.
   divisibility.twos_add_up(bits - 1, h, 1, slope(terms, x) - 1, bits)
   divisibility.divides_sum(1 << bits, 1, h * (slope(terms, x) - 1), curve(terms, x, h), h * h)
   divisibility.divides_sum(
@@ -138,8 +139,6 @@ pub proof fn even_slope_collides(bits: Int, terms: [Int], x: Int) {
 
   h = 1 << (bits - 1)
   taylor(terms, x, h)
-  divisibility.one_bit_is_parity(slope(terms, x), 1)
   divisibility.one_bit_is_parity(slope(terms, x), 0)
-  divisibility.divides_multiple(h, 1)
   divisibility.twos_add_up(bits - 1, h, 1, slope(terms, x), bits)
 }

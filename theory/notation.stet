@@ -28,8 +28,6 @@ pub proof fn number_is_read_back(n: Int) {
   require n >= 0
   claim read_number(decimal(n)) == some(n)
   claim decimal(n).size > 0 and every c in decimal(n) { '0' <= c <= '9' }
-
-  decimal_back(n)
 }
 
 // Whether it's ASCII with no space or plus sign, so that it can't be taken for two terms.
@@ -42,11 +40,12 @@ pub proof fn joined_terms_are_read_back(terms: [[u8]]) {
   claim terms.join(" + ").text_parts(" + ") == terms
   claim terms.join(" + ").size > 0 and terms.join(" + ")[terms.join(" + ").size - 1] >= '0'
 
-  last = terms[terms.size - 1]
-  prove last.text_parts(" + ") == [last]
   if terms.size > 1 {
     earlier = terms[..terms.size - 1]
+    last = terms[terms.size - 1]
     joined_terms_are_read_back(earlier)
+
+    // The last term is ASCII, and splits off at the plus sign before it.
     utf8_ascii(last)
     text_parts_join(earlier.join(" + "), " + ", last)
   }

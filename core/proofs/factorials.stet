@@ -40,7 +40,6 @@ proof fn row_is_a_falling_power(k: Int, x: u64) {
   terms.adding_terms_adds_values(row, [u64(0)] + last, last, 0 -% root, 0)
   prove value([u64(0)] + last, x) == x * value(last, x) by { prove ([u64(0)] + last)[1..] == last }
   prove congruent(64, value(row, x), value(last, x) * (x + (0 -% root)))
-  divisibility.words_wrap(0, root)
 }
 
 proof fn row_is_right(k: Int) {

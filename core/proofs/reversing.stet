@@ -33,9 +33,7 @@ proof fn right_bits_double(
   error = value(terms, x) - target
   step = (current -% target) *% inverse
   exact = x - error * inverse
-  prove congruent(64, x -% step, exact) by {
-    divisibility.congruent_in_turn(64, current -% target, current - target, error)
-  }
+  prove congruent(64, x -% step, exact)
 
   formulas.value_of_congruent_inputs(bits + gained, terms, x -% step, exact)
 }

@@ -72,6 +72,8 @@ proof fn same_coefficients_from(width: Width, a: [u64], b: [u64], k: Int) {
       factorial(k) * power.odd_part_inverse,
       1 << power.twos,
     )
+
+    // Multiplying by the inverse of its odd part leaves only the factorial's twos.
     divisibility.divides_sum(
       1 << width,
       power.odd_part_inverse,
@@ -125,6 +127,8 @@ proof fn factor_closes_the_gap(
     divisibility.divides_sum(1 << power.twos, 1, gap + factorial(k) * times, -times, factorial(k))
   }
 
+  // The factorial cancels the inverse of its odd part, and puts back the twos that were shifted
+  // out.
   divisibility.divides_sum(
     1 << 64,
     factorial(k),
