@@ -18,3 +18,7 @@
    wait for every value to be tried.
 6. Every reversible polynomial has an inverse, and composing the two, in either order, reduces to
    the identity. No other polynomial is given one.
+7. If I work out the printed formula with wrapping arithmetic, I get the polynomial's value for
+   every input.
+8. In a Map or a Set, two polynomials are the same key exactly when they compare equal.
+9. I never get a polynomial whose width is outside 1 to 64, or an answer that mixes two widths.

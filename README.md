@@ -49,6 +49,12 @@ Coefficients and inputs that are too wide wrap around. Polynomials of different 
 equal, and giving them to any other call panics. So does a width outside 1 to 64, so check one that
 comes from outside with `wrappoly.Width.of(n)`.
 
+A polynomial can be the key of a Map or a Set, where all the formulas for one function at one width
+are the same key.
+
+The printed form is in mathematical notation, and leaves out the width. To use `2x^2 + 7` in code,
+write `2 * x * x + 7` in arithmetic that wraps at that width, since `^` is usually exclusive or.
+
 ## The short form
 A product of k consecutive integers is a multiple of k!. So if k! has t factors of two, then
 2^(width − t) · x(x − 1)…(x − k + 1) is zero for every input. Subtracting such polynomials, from the
@@ -71,8 +77,23 @@ and the mathematics behind them is in theory/.
 - `is_reversible` is true exactly when the polynomial visits every value, and none twice.
 - `inverse` returns a polynomial exactly when `is_reversible` is true, and composing the two in
   either order gives `Polynomial.identity(width)`.
+- The printed text is a formula that gives the polynomial's value, when it's worked out and wrapped.
+- A short form keeps to the limits above, on each coefficient and on how many there are. Reducing it
+  again leaves it as it is.
+- `Width.of` accepts exactly 1 to 64, and polynomials of different widths are never equal.
 - Those calls all end, and none panics, given valid and matching widths and enough memory.
+- No call tries every value. `evaluate` and `is_reversible` take at most 200 steps, each roughly one
+  pass of a loop. Combining two polynomials, separating them or inverting one takes at most 50,000,
+  and building one at most 100 for each coefficient.
 
-Widths are checked at run time. What a polynomial prints, and the counts of coefficients above for
-widths below 64, are only tested, and the times were measured by hand. The tests also compare the
-package with a plain model, on every input at up to 8 bits and on samples at wider ones.
+The proofs stop at the definitions that they use: `value` and `wrapped` in theory/, and the reader
+of formulas in theory/notation.stet. They assume the claims of Stet's standard library, and its way
+of counting steps. Printing is proved to end, with no limit on its steps.
+
+**Checked at run time:** that a width is from 1 to 64, and that two polynomials' widths match. Tests
+try each call that should panic.
+
+**Only tested:** that a Map or a Set has one key for each function, and the layout of the printed
+text, such as the order of its terms and that zero terms are left out. The tests also compare the
+package with a plain model, on every input at up to 8 bits and on samples at wider ones. The times
+above were measured by hand.
