@@ -82,18 +82,15 @@ and the mathematics behind them is in theory/.
   again leaves it as it is.
 - `Width.of` accepts exactly 1 to 64, and polynomials of different widths are never equal.
 - Those calls all end, and none panics, given valid and matching widths and enough memory.
-- No call tries every value. `evaluate` and `is_reversible` take at most 200 steps, each roughly one
-  pass of a loop. Combining two polynomials, separating them or inverting one takes at most 50,000,
-  and building one at most 100 for each coefficient.
 
 The proofs stop at the definitions that they use: `value` and `wrapped` in theory/, and the reader
-of formulas in theory/notation.stet. They assume the claims of Stet's standard library, and its way
-of counting steps. Printing is proved to end, with no limit on its steps.
+of formulas in theory/notation.stet. They assume the claims of Stet's standard library. They show
+that a call ends, and not how soon.
 
 **Checked at run time:** that a width is from 1 to 64, and that two polynomials' widths match. Tests
 try each call that should panic.
 
-**Only tested:** that a Map or a Set has one key for each function, and the layout of the printed
-text, such as the order of its terms and that zero terms are left out. The tests also compare the
-package with a plain model, on every input at up to 8 bits and on samples at wider ones. The times
-above were measured by hand.
+**Only tested:** that no call tries every value (each runs at every width under a limit on CPU time),
+that a Map or a Set has one key for each function, and the layout of the printed text, such as the
+order of its terms. The tests also compare the package with a plain model, on every input at up to
+8 bits and on samples at wider ones. The times above were measured by hand.

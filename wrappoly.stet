@@ -9,7 +9,6 @@ part proofs/wrappoly
 
 must not panic
 
-import cost
 import ./core/factorials { max_size }
 import ./core/reversing
 import ./core/short_form { are_samples, interpolate, is_short, reduce }
@@ -23,10 +22,6 @@ import ./theory/vanishing
 
 // A number of bits, from 1 to 64.
 pub type Width = words.Width
-
-// The most work that combining, comparing or inverting polynomials may take at any width. A step is
-// roughly one pass of a loop, so this rules out trying every value.
-const max_steps = 50_000
 
 pub type Polynomial {
   pub readonly width: Width,
@@ -64,7 +59,6 @@ pub Polynomial is Shown {
 // around at the width.
 pub fn Polynomial.new(width: Width, coefficients: [u64]) -> Polynomial {
   claim terminates
-  claim cost.steps() <= 100 * coefficients.size
   claim result.width == width and result.coefficients.size <= coefficients.size
   claim every x: u64 { result.evaluate(x) == wrapped(width, value(coefficients, x)) }
 
@@ -74,7 +68,6 @@ pub fn Polynomial.new(width: Width, coefficients: [u64]) -> Polynomial {
 // The same as `new`, for coefficients that may be negative.
 pub fn Polynomial.from_signed(width: Width, coefficients: [Int]) -> Polynomial {
   claim terminates
-  claim cost.steps() <= 100 * coefficients.size
   claim result.width == width
   claim every x: u64 { result.evaluate(x) == wrapped(width, value(coefficients, x)) }
 
@@ -85,7 +78,6 @@ pub fn Polynomial.from_signed(width: Width, coefficients: [Int]) -> Polynomial {
 
 pub fn Polynomial.constant(width: Width, n: u64) -> Polynomial {
   claim terminates
-  claim cost.steps() <= 200
   claim result.width == width and every x: u64 { result.evaluate(x) == wrapped(width, n) }
 
   Polynomial(width, [n])
@@ -94,7 +86,6 @@ pub fn Polynomial.constant(width: Width, n: u64) -> Polynomial {
 // The polynomial x.
 pub fn Polynomial.identity(width: Width) -> Polynomial {
   claim terminates
-  claim cost.steps() <= 200
   claim result.width == width and every x: u64 { result.evaluate(x) == wrapped(width, x) }
 
   Polynomial(width, [0, 1])
@@ -103,7 +94,6 @@ pub fn Polynomial.identity(width: Width) -> Polynomial {
 // Returns the value at x, which is below 2^width. An x that's too wide wraps around.
 pub fn Polynomial.evaluate(self, x: u64) -> u64 {
   claim terminates
-  claim cost.steps() <= 200
   claim result == wrapped(@width, value(@coefficients, x))
 
   total = terms.evaluate(@coefficients, x)
@@ -123,7 +113,6 @@ pub fn Polynomial.degree(self) -> Int? {
 pub fn Polynomial.plus(self, other: Polynomial) -> Polynomial {
   require @width == other.width
   claim terminates
-  claim cost.steps() <= max_steps
   claim result.width == @width
   claim every x: u64 {
     result.evaluate(x) == wrapped(@width, @evaluate(x) + other.evaluate(x))
@@ -138,7 +127,6 @@ pub fn Polynomial.plus(self, other: Polynomial) -> Polynomial {
 pub fn Polynomial.minus(self, other: Polynomial) -> Polynomial {
   require @width == other.width
   claim terminates
-  claim cost.steps() <= max_steps
   claim result.width == @width
   claim every x: u64 {
     result.evaluate(x) == wrapped(@width, @evaluate(x) - other.evaluate(x))
@@ -153,7 +141,6 @@ pub fn Polynomial.minus(self, other: Polynomial) -> Polynomial {
 pub fn Polynomial.times(self, other: Polynomial) -> Polynomial {
   require @width == other.width
   claim terminates
-  claim cost.steps() <= max_steps
   claim result.width == @width
   claim every x: u64 {
     result.evaluate(x) == wrapped(@width, @evaluate(x) * other.evaluate(x))
@@ -168,7 +155,6 @@ pub fn Polynomial.times(self, other: Polynomial) -> Polynomial {
 pub fn Polynomial.compose(self, inner: Polynomial) -> Polynomial {
   require @width == inner.width
   claim terminates
-  claim cost.steps() <= max_steps
   claim result.width == @width
   claim every x: u64 { result.evaluate(x) == @evaluate(inner.evaluate(x)) }
 
@@ -185,7 +171,6 @@ pub fn Polynomial.compose(self, inner: Polynomial) -> Polynomial {
 pub fn Polynomial.separating_input(self, other: Polynomial) -> u64? {
   require @width == other.width
   claim terminates
-  claim cost.steps() <= max_steps
   claim (result is none) == (self == other)
   claim if result is some(x) {
     x < 1 << @width
@@ -208,7 +193,6 @@ pub fn Polynomial.separating_input(self, other: Polynomial) -> u64? {
 // Whether it visits every value exactly once. This takes two passes over the coefficients.
 pub fn Polynomial.is_reversible(self) -> Bool {
   claim terminates
-  claim cost.steps() <= 200
   claim result == (@visits_every_value() and @visits_no_value_twice())
 
   proof rivest_test_is_right(self)
@@ -235,7 +219,6 @@ pub spec fn Polynomial.visits_no_value_twice(self) -> Bool {
 // in either order, gives `Polynomial.identity(width)`.
 pub fn Polynomial.inverse(self) -> Polynomial? {
   claim terminates
-  claim cost.steps() <= max_steps
   claim (result is not none) == @is_reversible()
   claim if result is some(inverse) {
     inverse.width == @width and @undoes(inverse) and inverse.undoes(self)

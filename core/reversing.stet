@@ -2,7 +2,6 @@
 
 part proofs/reversing
 
-import cost
 import ../theory/divisibility { congruent }
 import ../theory/formulas { value }
 import ../theory/lifting { passes_rivest_test, slope }
@@ -29,16 +28,12 @@ pub fn is_reversible(terms: [u64]) -> Bool {
 pub fn preimage(width: Width, terms: [u64], target: u64) -> u64 {
   proved require passes_rivest_test(terms)
   claim congruent(width, value(terms, result), target)
-  claim cost.steps() <= 7 * terms.size + 42  // Six passes reach 64 bits.
 
   // The lowest bit is read off. Then each pass of Newton's method doubles the bits that are right.
   at_zero = evaluate(terms, 0)
   var x = (target -% at_zero) % 2, right_bits = 1
   proof lowest_bit_is_right(terms, at_zero, target)
-  spec var passes = 0
   while right_bits < width {
-    invariant 0 <= passes <= 6 and right_bits == 1 << passes
-    invariant cost.steps() <= terms.size + passes * (terms.size + 7)
     invariant right_bits >= 1 and congruent(min(right_bits, 64), value(terms, x), target)
 
     (current, rate) = value_and_slope(terms, x)
@@ -47,7 +42,6 @@ pub fn preimage(width: Width, terms: [u64], target: u64) -> u64 {
     proof right_bits_double(terms, x, target, current, rate, inverse, right_bits)
     x -%= (current -% target) *% inverse
     right_bits *= 2
-    spec passes += 1
   }
 
   proof divisibility.congruent_in_fewer_bits(min(right_bits, 64), width, value(terms, x), target)

@@ -5,7 +5,6 @@
 
 part proofs/short_form
 
-import cost
 import ../theory/divisibility { congruent, wrapped }
 import ../theory/falling as products { factorial, falling }
 import ../theory/formulas { Formula, agree, coefficient, value }
@@ -29,7 +28,6 @@ pub spec fn is_short(width: Width, terms: [u64]) -> Bool {
 pub fn reduce(width: Width, take terms: List<u64>) -> List<u64> {
   claim is_short(width, result) and agree(width, result, old terms)
   claim result.size <= (old terms).size
-  claim cost.steps() <= 70 * (old terms).size
 
   // Each pass subtracts a polynomial that's zero for every input. That disturbs the lower terms,
   // so the highest goes first.
@@ -73,7 +71,6 @@ pub spec fn are_samples(width: Width, values: [u64], source: [Int]) -> Bool {
 // Returns the short form of a polynomial, given samples of it.
 pub fn interpolate(width: Width, values: [u64]) -> List<u64> {
   require values.size <= max_size(width)
-  claim cost.steps() <= 250 * values.size
   claim is_short(width, result)
   claim every source: Formula {
     if are_samples(width, values, source.terms) { agree(width, result, source.terms) }

@@ -69,3 +69,17 @@ pub fn value_of_formula(width: Int, formula: Str, x: u64) -> u64 {
 
   wrapped(width, total)
 }
+
+// Rivest's rule, as he gave it: the coefficient of x is odd, those of x^2, x^4… have an even sum,
+// and so do those of x^3, x^5….
+pub fn random_permutation(seed: u64, size: Size) -> List<u64> {
+  var coefficients = random_words(seed, size)
+  coefficients[1] |= 1
+  for k in 2..min(size, 4) {
+    var total: u64 = 0
+    for at in k..size by 2 { total +%= coefficients[at] }
+    coefficients[k] ^= total & 1
+  }
+
+  coefficients
+}

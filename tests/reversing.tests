@@ -63,23 +63,9 @@ test "every reversible function of up to 3 bits has its inverse" {
   }
 }
 
-// Rivest's rule, as he gave it: the coefficient of x is odd, those of x^2, x^4… have an even sum,
-// and so do those of x^3, x^5….
-fn random_permutation(seed: u64, size: Size) -> List<u64> {
-  var coefficients = model.random_words(seed, size)
-  coefficients[1] |= 1
-  for k in 2..min(size, 4) {
-    var total: u64 = 0
-    for at in k..size by 2 { total +%= coefficients[at] }
-    coefficients[k] ^= total & 1
-  }
-
-  coefficients
-}
-
 test "a polynomial and its inverse compose to the identity at every width" (seed: u64, extra: u8) {
   for width in 1..=64 {
-    coefficients = random_permutation(seed, 2 + extra % 80)
+    coefficients = model.random_permutation(seed, 2 + extra % 80)
     p = Polynomial(width, coefficients)
     q = try p.inverse()
     expect p.compose(q) == Polynomial.identity(width) and q.compose(p) == Polynomial.identity(width)
