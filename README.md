@@ -81,7 +81,7 @@ and the mathematics behind them is in theory/.
 - A short form keeps to the limits above, on each coefficient and on how many there are. Reducing it
   again leaves it as it is.
 - `Width.of` accepts exactly 1 to 64, and polynomials of different widths are never equal.
-- Those calls all end, and none panics, given valid and matching widths and enough memory.
+- Every call in the table ends, and none panics, given valid and matching widths and enough memory.
 
 The proofs stop at the definitions that they use: `value` and `wrapped` in theory/, and the reader
 of formulas in theory/notation.stet. They assume the claims of Stet's standard library. They show

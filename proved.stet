@@ -76,3 +76,26 @@ pub proof fn widths_are_1_to_64(n: Int) { claim (Width.of(n) is not none) == (1 
 pub proof fn different_widths_are_never_equal(p: Polynomial, q: Polynomial) {
   claim if p == q { p.width == q.width }
 }
+
+// A function's own claims take its `require` for granted, so one that turned away good input would
+// still be proved. These two make every call, and ask no more of its arguments than README.md does.
+pub fn any_formula_can_be_built(width: Width, unsigned: [u64], signed: [Int], n: u64) {
+  claim never panics
+  claim terminates
+
+  _ = Polynomial(width, unsigned)
+  _ = Polynomial.from_signed(width, signed)
+  _ = Polynomial.constant(width, n)
+  _ = Polynomial.identity(width)
+}
+
+pub fn any_polynomial_can_be_used(p: Polynomial, q: Polynomial, x: u64) {
+  require p.width == q.width
+  claim never panics
+  claim terminates
+
+  _ = (p.evaluate(x), p.degree(), "{p}")
+  _ = (p.plus(q), p.minus(q), p.times(q), p.compose(q))
+  _ = (p == q, p.separating_input(q))
+  _ = (p.is_reversible(), p.inverse())
+}
