@@ -63,8 +63,8 @@ the width. That leaves at most 10 coefficients in 8 bits, 18 in 16, 34 in 32 and
 
 Coefficients are never negative, so in 8 bits −x² prints as `127x^2 + 128x`.
 
-No call tries every value. With 66 coefficients in 64 bits, a product takes a few microseconds, a
-composition about 7, and an inverse about 40.
+No call searches through every value. With 66 coefficients in 64 bits, a product takes a few
+microseconds, a composition about 7, and an inverse about 40.
 
 ## What's proved
 These hold for every width, polynomial and input. The claims are in wrappoly.stet and proved.stet,
@@ -75,6 +75,8 @@ and the mathematics behind them is in theory/.
 - Two polynomials of one width are equal exactly when they agree on every input. If they aren't,
   `separating_input` returns the smallest input on which they differ.
 - `is_reversible` is true exactly when the polynomial visits every value, and none twice.
+- `is_reversible` evaluates the polynomial at most twice. `separating_input` evaluates at most
+  twice for each coefficient of the longer short form.
 - `inverse` returns a polynomial exactly when `is_reversible` is true, and composing the two in
   either order gives `Polynomial.identity(width)`.
 - The printed text is a formula that gives the polynomial's value, when it's worked out and wrapped.
@@ -85,12 +87,14 @@ and the mathematics behind them is in theory/.
 
 The proofs stop at the definitions that they use: `value` and `wrapped` in theory/, and the reader
 of formulas in theory/notation.stet. They assume the claims of Stet's standard library. They show
-that a call ends, and not how soon.
+that a call ends, and not how soon. The limits on evaluations count calls of the two functions in
+core/terms.stet that evaluate, so they wouldn't see a search that did its own arithmetic.
 
 **Checked at run time:** that a width is from 1 to 64, and that two polynomials' widths match. Tests
 try each call that should panic.
 
-**Only tested:** that no call tries every value (each runs at every width under a limit on CPU time),
-that a Map or a Set has one key for each function, and the layout of the printed text, such as the
-order of its terms. The tests also compare the package with a plain model, on every input at up to
-8 bits and on samples at wider ones. The times above were measured by hand.
+**Only tested:** that the other calls don't search (they run at every width under a limit on CPU
+time, which could miss a search at a small width), that a Map or a Set has one key for each function,
+and the layout of the printed text, such as the order of its terms. The tests also compare the
+package with a plain model, on every input at up to 8 bits and on samples at wider ones. The times
+above were measured by hand.

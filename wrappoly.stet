@@ -12,7 +12,7 @@ must not panic
 import ./core/factorials { max_size }
 import ./core/reversing
 import ./core/short_form { are_samples, interpolate, is_short, reduce }
-import ./core/terms
+import ./core/terms { evaluation_count }
 import ./core/words { low_bits, minus_one }
 import ./theory/divisibility { congruent, wrapped }
 import ./theory/formulas { Formula, agree, value }
@@ -171,6 +171,7 @@ pub fn Polynomial.compose(self, inner: Polynomial) -> Polynomial {
 pub fn Polynomial.separating_input(self, other: Polynomial) -> u64? {
   require @width == other.width
   claim terminates
+  claim evaluation_count() <= 2 * max(@coefficients.size, other.coefficients.size)
   claim (result is none) == (self == other)
   claim if result is some(x) {
     x < 1 << @width
@@ -180,6 +181,8 @@ pub fn Polynomial.separating_input(self, other: Polynomial) -> u64? {
 
   // Polynomials with at most n coefficients that agree on the first n inputs agree on them all.
   for x in 0..max(@coefficients.size, other.coefficients.size) {
+    invariant evaluation_count() <= 2 * x
+
     if @evaluate(u64(x)) != other.evaluate(u64(x)) {
       proof first_difference_is_in_range(self, other, u64(x))
       return u64(x)
@@ -194,6 +197,7 @@ pub fn Polynomial.separating_input(self, other: Polynomial) -> u64? {
 pub fn Polynomial.is_reversible(self) -> Bool {
   claim terminates
   claim result == (@visits_every_value() and @visits_no_value_twice())
+  claim evaluation_count() <= 2
 
   proof rivest_test_is_right(self)
   reversing.is_reversible(@coefficients)

@@ -5,7 +5,7 @@ part proofs/reversing
 import ../theory/divisibility { congruent }
 import ../theory/formulas { value }
 import ../theory/lifting { passes_rivest_test, slope }
-import ./terms { evaluate, value_and_slope }
+import ./terms { evaluate, evaluation_count, value_and_slope }
 import ./words { Width, odd_inverse }
 
 // Whether a short form visits every value once. This is Rivest's test: the lowest bit of the output
@@ -28,6 +28,7 @@ pub fn is_reversible(terms: [u64]) -> Bool {
 pub fn preimage(width: Width, terms: [u64], target: u64) -> u64 {
   proved require passes_rivest_test(terms)
   claim congruent(width, value(terms, result), target)
+  claim evaluation_count() <= 7  // One for the lowest bit, and six doublings to reach 64.
 
   // The lowest bit is read off. Then each pass of Newton's method doubles the bits that are right.
   at_zero = evaluate(terms, 0)
@@ -35,6 +36,7 @@ pub fn preimage(width: Width, terms: [u64], target: u64) -> u64 {
   proof lowest_bit_is_right(terms, at_zero, target)
   while right_bits < width {
     invariant right_bits >= 1 and congruent(min(right_bits, 64), value(terms, x), target)
+    invariant 1 <= evaluation_count() <= 7 and right_bits == 1 << (evaluation_count() - 1)
 
     (current, rate) = value_and_slope(terms, x)
     proof rate_is_odd(terms, x, rate)

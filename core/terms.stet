@@ -39,6 +39,10 @@ pub fn value_and_slope(terms: [u64], x: u64) -> (u64, u64) {
   (total, slope)
 }
 
+// How many times a call has evaluated a polynomial. The claims that rule out a search count these,
+// so any new way to evaluate one belongs in this sum.
+pub spec fn evaluation_count() -> Int { evaluate.calls.size + value_and_slope.calls.size }
+
 // Adds factor * x^shift * source to the target.
 pub fn add_multiple(edit target: [u64], source: [u64], factor: u64, shift: Size = 0) {
   require source.size <= target.size - shift
