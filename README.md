@@ -74,6 +74,7 @@ and the mathematics behind them is in theory/.
 - A sum, a difference, a product or a composition has the value that its parts' values give.
 - Two polynomials of one width are equal exactly when they agree on every input. If they aren't,
   `separating_input` returns the smallest input on which they differ.
+- In a Map or a Set, two polynomials are the same key exactly when they're equal.
 - `is_reversible` is true exactly when the polynomial visits every value, and none twice.
 - `is_reversible` evaluates the polynomial at most twice. `separating_input` evaluates at most
   twice for each coefficient of the longer short form.
@@ -94,7 +95,6 @@ core/terms.stet that evaluate, so they wouldn't see a search that did its own ar
 try each call that should panic.
 
 **Only tested:** that the other calls don't search (they run at every width under a limit on CPU
-time, which could miss a search at a small width), that a Map or a Set has one key for each function,
-and the layout of the printed text, such as the order of its terms. The tests also compare the
-package with a plain model, on every input at up to 8 bits and on samples at wider ones. The times
-above were measured by hand.
+time, which could miss a search at a small width), and the layout of the printed text, such as the
+order of its terms. The tests also compare the package with a plain model, on every input at up to
+8 bits and on samples at wider ones. The times above were measured by hand.

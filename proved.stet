@@ -99,3 +99,13 @@ pub fn any_polynomial_can_be_used(p: Polynomial, q: Polynomial, x: u64) {
   _ = (p == q, p.separating_input(q))
   _ = (p.is_reversible(), p.inverse())
 }
+
+// Something stored under one polynomial is found under another exactly when the two are equal.
+pub fn equal_polynomials_are_one_key(p: Polynomial, q: Polynomial) -> (Bool, Bool) {
+  claim result == (p == q, p == q)
+
+  var set = Set<Polynomial>(), map = Map<Polynomial, Int>()
+  set.add(p)
+  map[p] = 0
+  (set.has(q), map.has(q))
+}
