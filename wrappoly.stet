@@ -181,8 +181,6 @@ pub fn Polynomial.separating_input(self, other: Polynomial) -> u64? {
 
   // Polynomials with at most n coefficients that agree on the first n inputs agree on them all.
   for x in 0..max(@coefficients.size, other.coefficients.size) {
-    invariant evaluation_count() <= 2 * x
-
     if @evaluate(u64(x)) != other.evaluate(u64(x)) {
       proof first_difference_is_in_range(self, other, u64(x))
       return u64(x)

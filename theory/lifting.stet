@@ -90,7 +90,11 @@ pub proof fn no_two_inputs_collide(bits: Int, terms: [Int], x: Int, y: Int) {
 
   // The slope is odd and h * h wraps to zero, so the values differ by h itself.
   divisibility.twos_add_up(bits - 1, h, 1, slope(terms, x) - 1, bits)
+
+  // Everything in their difference but h wraps to zero.
   divisibility.divides_sum(1 << bits, 1, h * (slope(terms, x) - 1), curve(terms, x, h), h * h)
+
+  // So does the whole difference, which leaves h to wrap to zero too.
   divisibility.divides_sum(
     1 << bits,
     1,
@@ -139,6 +143,10 @@ pub proof fn even_slope_collides(bits: Int, terms: [Int], x: Int) {
 
   h = 1 << (bits - 1)
   taylor(terms, x, h)
+
+  // The slope isn't odd, so it's even.
   divisibility.one_bit_is_parity(slope(terms, x), 0)
+
+  // Then h times the slope wraps to zero.
   divisibility.twos_add_up(bits - 1, h, 1, slope(terms, x), bits)
 }

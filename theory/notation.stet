@@ -45,8 +45,10 @@ pub proof fn joined_terms_are_read_back(terms: [[u8]]) {
     last = terms[terms.size - 1]
     joined_terms_are_read_back(earlier)
 
-    // The last term is ASCII, and splits off at the plus sign before it.
+    // The last term is ASCII, so it's valid text.
     utf8_ascii(last)
+
+    // It splits off at the plus sign before it.
     text_parts_join(earlier.join(" + "), " + ", last)
   }
 }
