@@ -239,6 +239,19 @@ pub spec fn Polynomial.undoes(self, other: Polynomial) -> Bool {
   every x: u64 { @evaluate(other.evaluate(x)) == wrapped(@width, x) }
 }
 
+// Returns the polynomial that takes this many steps at once, where a step applies this one once.
+// The count doesn't wrap at the width. To go backward, repeat the inverse.
+pub fn Polynomial.repeat(self, count: u64) -> Polynomial {
+  // Each pass doubles the steps so far, and adds the count's next bit.
+  var total = Polynomial.identity(@width)
+  for bit in reverse 0..64 {
+    total = total.compose(total)
+    if (count >> bit) % 2 == 1 { total = @compose(total) }
+  }
+
+  total
+}
+
 fn reduced(width: Width, take coefficients: List<u64>) -> Polynomial {
   claim result.width == width and result.coefficients.size <= (old coefficients).size
   claim every x: u64 {

@@ -83,3 +83,11 @@ pub fn random_permutation(seed: u64, size: Size) -> List<u64> {
 
   coefficients
 }
+
+// Where the seed's stream is after this many steps, taken one at a time.
+pub fn after(width: Int, coefficients: [u64], seed: u64, steps: Int) -> u64 {
+  var x = wrapped(width, seed)
+  for _ in 0..steps { x = value(width, coefficients, x) }
+
+  x
+}
