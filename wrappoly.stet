@@ -252,6 +252,51 @@ pub fn Polynomial.repeat(self, count: u64) -> Polynomial {
   total
 }
 
+// How a seed's stream comes to repeat. The stream is the seed, then its value, then the value of
+// that, and so on.
+pub data Cycle {
+  // The steps before the stream first reaches a value that it will come back to.
+  lead_in: Int,
+
+  // The fewest steps after which that value comes back. It can be 2^64, which no u64 holds.
+  length: i128,
+}
+
+// Returns the lead-in and the cycle length of the seed's stream. A seed that's too wide wraps
+// around.
+pub fn Polynomial.cycle(self, seed: u64) -> Cycle {
+  jumps = @jumps()
+
+  // A lead-in is shorter than twice the width, so it can be walked.
+  var at = low_bits(seed, @width), lead_in = 0
+  while not jumps.comes_back(at) {
+    at = @evaluate(at)
+    lead_in += 1
+  }
+
+  var doublings = 0
+  while jumps.ahead(doublings, at) != at { doublings += 1 }
+
+  Cycle { lead_in, length: i128(1) << doublings }
+}
+
+// A polynomial repeated 1, 2, 4 and so on up to 2^width times. Every cycle has one of those
+// lengths.
+type Jumps { repeats: List<Polynomial> }
+
+fn Polynomial.jumps(self) -> Jumps {
+  var repeats: List<Polynomial> = [self]
+  for k in 0..@width { repeats.push(repeats[k].compose(repeats[k])) }
+
+  Jumps { repeats }
+}
+
+// Returns the value that's 2^doublings steps after x.
+fn Jumps.ahead(self, doublings: Int, x: u64) -> u64 { @repeats[doublings].evaluate(x) }
+
+// Whether x is on a cycle. The longest jump goes around any cycle a whole number of times.
+fn Jumps.comes_back(self, x: u64) -> Bool { @ahead(@repeats.size - 1, x) == x }
+
 fn reduced(width: Width, take coefficients: List<u64>) -> Polynomial {
   claim result.width == width and result.coefficients.size <= (old coefficients).size
   claim every x: u64 {

@@ -91,3 +91,22 @@ pub fn after(width: Int, coefficients: [u64], seed: u64, steps: Int) -> u64 {
 
   x
 }
+
+// The seed's stream, up to the last value before one comes again.
+pub fn stream(width: Int, coefficients: [u64], seed: u64) -> List<u64> {
+  var seen = Set<u64>(), x = wrapped(width, seed)
+  while not seen.has(x) {
+    seen.add(x)
+    x = value(width, coefficients, x)
+  }
+
+  seen.keys()
+}
+
+// The lead-in and the cycle length.
+pub fn cycle(width: Int, coefficients: [u64], seed: u64) -> (Int, i128) {
+  values = stream(width, coefficients, seed)
+  again = value(width, coefficients, values[values.size - 1])
+  lead_in = values.find(again) else panic("the stream stops at a value that it has seen")
+  (lead_in, values.size - lead_in)
+}
