@@ -280,6 +280,9 @@ pub fn Polynomial.cycle(self, seed: u64) -> Cycle {
   Cycle { lead_in, length: i128(1) << doublings }
 }
 
+// Whether one cycle runs through every value of the width.
+pub fn Polynomial.has_full_period(self) -> Bool { @cycle(0).length == i128(1) << @width }
+
 // A polynomial repeated 1, 2, 4 and so on up to 2^width times. Every cycle has one of those
 // lengths.
 type Jumps { repeats: List<Polynomial> }

@@ -73,3 +73,34 @@ test "a cycle agrees with repeat at any width" (width: Width, seed: u64, size: u
     expect around.evaluate(before) != before
   }
 }
+
+fn has_full_period(width: Width, coefficients: [u64]) -> Bool {
+  Polynomial(width, coefficients).has_full_period()
+}
+
+test has_full_period {
+  8, [7, 3, 16]                                  => false
+  64, [1442695040888963407, 6364136223846793005] => true
+  64, [1, 3, 2]                                  => true
+  64, [0, 1, 1]                                  => false
+  1, [1, 3, 0, 2]                                => true
+  2, [1, 3, 0, 2]                                => true
+  3, [1, 3, 0, 2]                                => false
+  64, [1, 3, 0, 2]                               => false
+  1, [1, 3]                                      => true
+  2, [1, 3]                                      => false
+  1, [1]                                         => false  // 0 leads to 1, but never comes back.
+}
+
+test "the verdict on full period is right for every function of up to 3 bits" {
+  (width, size) = each((1, 2), (2, 4), (3, 4))
+  for coefficients in model.all_lists(width, size) {
+    expect has_full_period(width, coefficients) == model.has_full_period(width, coefficients)
+  }
+}
+
+// Larin's theorem says that three bits settle it for all wider ones.
+test "the verdict on full period is right at any width" (width: Width, seed: u64, extra: u8) {
+  coefficients = model.random_permutation(seed, 2 + extra % 70)
+  expect has_full_period(width, coefficients) == model.has_full_period(min(width, 3), coefficients)
+}

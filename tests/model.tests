@@ -110,3 +110,8 @@ pub fn cycle(width: Int, coefficients: [u64], seed: u64) -> (Int, i128) {
   lead_in = values.find(again) else panic("the stream stops at a value that it has seen")
   (lead_in, values.size - lead_in)
 }
+
+pub fn has_full_period(width: Narrow, coefficients: [u64]) -> Bool {
+  visits_every_value(width, coefficients)
+    and stream(width, coefficients, 0).sorted() == inputs(width)
+}
