@@ -46,6 +46,7 @@ with `stet build demo/main.stet -o tmp/demo`.
 | `p.repeat(count)` | The polynomial that takes `count` steps at once, for any `u64` count |
 | `p.cycle(seed)` | A `Cycle`, with the `lead_in` and the cycle's `length` for the seed's stream |
 | `p.has_full_period()` | Whether one cycle runs through every value |
+| `p.distance(seed, target)` | The fewest steps from the seed to the target, or none if it never gets there |
 | `p.width`, `p.coefficients`, `p.degree()`, `"{p}"` | Its width and its short form. Zero has no coefficients, and its degree is none. |
 
 Coefficients and inputs that are too wide wrap around. Polynomials of different widths are never

@@ -283,6 +283,21 @@ pub fn Polynomial.cycle(self, seed: u64) -> Cycle {
 // Whether one cycle runs through every value of the width.
 pub fn Polynomial.has_full_period(self) -> Bool { @cycle(0).length == i128(1) << @width }
 
+// Returns the fewest steps after which the seed's stream is at the target, or none if it never gets
+// there. A seed or a target that's too wide wraps around.
+pub fn Polynomial.distance(self, seed: u64, target: u64) -> u64? {
+  jumps = @jumps()
+  goal = low_bits(target, @width)
+  var at = low_bits(seed, @width), steps: u64 = 0
+  while not jumps.comes_back(at) {
+    if at == goal { return steps }
+    at = @evaluate(at)
+    steps += 1
+  }
+
+  steps + (try jumps.distance_around(@width, at, goal))
+}
+
 // A polynomial repeated 1, 2, 4 and so on up to 2^width times. Every cycle has one of those
 // lengths.
 type Jumps { repeats: List<Polynomial> }
@@ -299,6 +314,31 @@ fn Jumps.ahead(self, doublings: Int, x: u64) -> u64 { @repeats[doublings].evalua
 
 // Whether x is on a cycle. The longest jump goes around any cycle a whole number of times.
 fn Jumps.comes_back(self, x: u64) -> Bool { @ahead(@repeats.size - 1, x) == x }
+
+// Returns the distance to the goal from a start that's on a cycle. It matches the goal one bit at a
+// time, from the lowest.
+fn Jumps.distance_around(self, width: Width, start: u64, goal: u64) -> u64? {
+  var at = start, steps: u64 = 0, doublings = 0
+  for matched in 0..width {
+    // The matched bits come back every 2^doublings steps, so only that jump leaves them alone.
+    // Either it flips the next bit, whose cycle is then twice as long, or nothing can.
+    bits = matched + 1
+    next = @ahead(doublings, at)
+    is_wrong = low_bits(at, bits) != low_bits(goal, bits)
+    if low_bits(next, bits) != low_bits(at, bits) {
+      if is_wrong {
+        at = next
+        steps += 1 << doublings
+      }
+
+      doublings += 1
+    } else if is_wrong {
+      return none
+    }
+  }
+
+  steps
+}
 
 fn reduced(width: Width, take coefficients: List<u64>) -> Polynomial {
   claim result.width == width and result.coefficients.size <= (old coefficients).size

@@ -115,3 +115,7 @@ pub fn has_full_period(width: Narrow, coefficients: [u64]) -> Bool {
   visits_every_value(width, coefficients)
     and stream(width, coefficients, 0).sorted() == inputs(width)
 }
+
+pub fn distance(width: Int, coefficients: [u64], seed: u64, target: u64) -> u64? {
+  u64(try stream(width, coefficients, seed).find(wrapped(width, target)))
+}
