@@ -20,3 +20,15 @@ test "no call tries every value, at any width" {
     expect not doubled.is_reversible() and doubled.inverse() is none
   })
 }
+
+// A walk can't stop early on a cycle through every value, or on one that misses its target.
+test "no call walks a stream, at any width" {
+  width = each(1..65)
+  tasks.isolated(limits: tasks.Limits { cpu: :total(100ms) }, () => {
+    p = Polynomial(width, [1, 3, 2])
+    last = model.wrapped(width, u64.max_value())
+    expect p.has_full_period() and p.cycle(0).length == i128(1) << width
+    expect p.distance(0, p.repeat(u64.max_value()).evaluate(0)) == last
+    expect Polynomial(width, [0, 1, 1]).distance(2, 1) is none
+  })
+}
