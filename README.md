@@ -4,6 +4,7 @@ Polynomials in one variable over integers that wrap around, at any width from 1 
 When arithmetic wraps, different formulas can agree on every input: in 8 bits, 128x² is 128x. This
 package keeps each polynomial in a unique short form, so `==` says whether two compute the same
 function. It also decides whether one visits every value once, and if so constructs its inverse.
+For one that's fed its own output, it jumps ahead, and tells how long a seed runs before it repeats.
 
 Add it to a Stet project with `stet add PATH/TO/THIS/FOLDER local/wrappoly`.
 
@@ -49,15 +50,74 @@ with `stet build demo/main.stet -o tmp/demo`.
 | `p.distance(seed, target)` | The fewest steps from the seed to the target, or none if it never gets there |
 | `p.width`, `p.coefficients`, `p.degree()`, `"{p}"` | Its width and its short form. Zero has no coefficients, and its degree is none. |
 
-Coefficients and inputs that are too wide wrap around. Polynomials of different widths are never
-equal, and giving them to any other call panics. So does a width outside 1 to 64, so check one that
-comes from outside with `wrappoly.Width.of(n)`.
+Coefficients, inputs, seeds and targets that are too wide wrap around. Polynomials of different
+widths are never equal, and giving them to any other call panics. So does a width outside 1 to 64,
+so check one that comes from outside with `wrappoly.Width.of(n)`.
 
 A polynomial can be the key of a Map or a Set, where all the formulas for one function at one width
 are the same key.
 
 The printed form is in mathematical notation, and leaves out the width. To use `2x^2 + 7` in code,
 write `2 * x * x + 7` in arithmetic that wraps at that width, since `^` is usually exclusive or.
+
+## Streams
+A step applies the polynomial once. A seed's stream is the seed, at step 0, then its value, then the
+value of that, and so on. This program, which is demo/workers.stet, checks a generator's period and
+gives each of four workers its own stretch of one stream.
+
+```stet
+import local/wrappoly { Polynomial }
+
+fn main() {
+  // Being reversible isn't enough. In 32 bits, 2x^2 + x is, but this seed soon comes back.
+  weak = Polynomial(32, [0, 1, 2])
+  Console.print("{weak} has full period: {weak.has_full_period()}")
+  Console.print("4096 comes back after {weak.cycle(4096).length} steps")
+
+  generator = Polynomial(64, [1, 3, 2])
+  seed: u64 = 42
+  length = generator.cycle(seed).length
+  Console.print("{generator} has full period: {generator.has_full_period()}")
+  Console.print("{seed} comes back after {length} steps")
+
+  // Each worker starts one stretch after the last, and calls `evaluate` for its next number. No
+  // number is drawn twice, so long as each draws at most `stretch` of them, counting its start.
+  workers = 4
+  stretch = length / workers
+  for worker in 0..workers {
+    start = generator.repeat(u64(stretch * worker)).evaluate(seed)
+    steps = generator.distance(seed, start) else panic("a start is in the stream")
+    Console.print("worker {worker} starts at {start}, which is step {steps}")
+  }
+}
+```
+
+It prints:
+
+```text
+2x^2 + x has full period: false
+4096 comes back after 128 steps
+2x^2 + 3x + 1 has full period: true
+42 comes back after 18446744073709551616 steps
+worker 0 starts at 42, which is step 0
+worker 1 starts at 4611686018427387946, which is step 4611686018427387904
+worker 2 starts at 9223372036854775850, which is step 9223372036854775808
+worker 3 starts at 13835058055282163754, which is step 13835058055282163712
+```
+
+The four calls work on any polynomial, reversible or not.
+- **`repeat`** gives the identity for a count of 0, even for a constant. The count doesn't wrap at
+  the width. To go backward, repeat the inverse.
+- **`cycle`** gives two numbers. The `lead_in` is the steps before the stream first reaches a value
+  that it will come back to, so it's 0 if the seed comes back. The `length` is the fewest steps after
+  which that value comes back. It's an `i128`, since it can be 2^64.
+- **`has_full_period`** is true if every seed's stream runs through every value. If it's false, check
+  `cycle` for each seed that you use, since their lengths can differ widely.
+- **`distance`** is 0 from a value to itself, and a target in the lead-in counts.
+
+A cycle's length is always a power of two, and a lead-in is less than twice the width. So the calls
+walk only the lead-in, and go around the cycle by jumps of 1, 2, 4… steps. With 66 coefficients in 64
+bits, each takes under a millisecond.
 
 ## The short form
 A product of k consecutive integers is a multiple of k!. So if k! has t factors of two, then
