@@ -80,10 +80,13 @@ fn main() {
   Console.print("{generator} has full period: {generator.has_full_period()}")
   Console.print("{seed} comes back after {length} steps")
 
-  // Each worker starts one stretch after the last, and calls `evaluate` for its next number. No
-  // number is drawn twice, so long as each draws at most `stretch` of them, counting its start.
+  // The stretch is odd, and far from a power of two, since values that are 2^k steps apart have
+  // the same low k bits.
   workers = 4
-  stretch = length / workers
+  stretch: i128 = 1_234_567_890_123_456_789
+  if stretch * workers > length { panic("the workers' stretches would overlap") }
+
+  // Each worker draws up to `stretch` numbers: its start, and then `evaluate` of the last one.
   for worker in 0..workers {
     start = generator.repeat(u64(stretch * worker)).evaluate(seed)
     steps = generator.distance(seed, start) else panic("a start is in the stream")
@@ -100,9 +103,9 @@ It prints:
 2x^2 + 3x + 1 has full period: true
 42 comes back after 18446744073709551616 steps
 worker 0 starts at 42, which is step 0
-worker 1 starts at 4611686018427387946, which is step 4611686018427387904
-worker 2 starts at 9223372036854775850, which is step 9223372036854775808
-worker 3 starts at 13835058055282163754, which is step 13835058055282163712
+worker 1 starts at 14311522178659091731, which is step 1234567890123456789
+worker 2 starts at 2431281009391699264, which is step 2469135780246913578
+worker 3 starts at 8111777564328318877, which is step 3703703670370370367
 ```
 
 The four calls work on any polynomial, reversible or not.

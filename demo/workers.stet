@@ -13,10 +13,13 @@ fn main() {
   Console.print("{generator} has full period: {generator.has_full_period()}")
   Console.print("{seed} comes back after {length} steps")
 
-  // Each worker starts one stretch after the last, and calls `evaluate` for its next number. No
-  // number is drawn twice, so long as each draws at most `stretch` of them, counting its start.
+  // The stretch is odd, and far from a power of two, since values that are 2^k steps apart have
+  // the same low k bits.
   workers = 4
-  stretch = length / workers
+  stretch: i128 = 1_234_567_890_123_456_789
+  if stretch * workers > length { panic("the workers' stretches would overlap") }
+
+  // Each worker draws up to `stretch` numbers: its start, and then `evaluate` of the last one.
   for worker in 0..workers {
     start = generator.repeat(u64(stretch * worker)).evaluate(seed)
     steps = generator.distance(seed, start) else panic("a start is in the stream")
