@@ -98,6 +98,7 @@ pub fn any_polynomial_can_be_used(p: Polynomial, q: Polynomial, x: u64) {
   _ = (p.plus(q), p.minus(q), p.times(q), p.compose(q))
   _ = (p == q, p.separating_input(q))
   _ = (p.is_reversible(), p.inverse())
+  _ = p.repeat(x)
 }
 
 // Something stored under one polynomial is found under another exactly when the two are equal.
@@ -108,4 +109,42 @@ pub fn equal_polynomials_are_one_key(p: Polynomial, q: Polynomial) -> (Bool, Boo
   set.add(p)
   map[p] = 0
   (set.has(q), map.has(q))
+}
+
+// Together, these say that a repeat is that many copies, composed one at a time on either side.
+pub proof fn no_copies_are_the_identity(p: Polynomial) {
+  claim p.repeat(0) == Polynomial.identity(p.width)
+
+  equal_exactly_when_they_agree(p.repeat(0), Polynomial.identity(p.width))
+}
+
+pub proof fn a_repeat_is_one_more_copy(p: Polynomial, count: u64) {
+  require count > 0
+  claim p.repeat(count) == p.compose(p.repeat(count - 1))
+  claim p.repeat(count) == p.repeat(count - 1).compose(p)
+
+  equal_exactly_when_they_agree(p.repeat(count), p.compose(p.repeat(count - 1)))
+  prove every x: u64 { p.after(p.evaluate(x), count - 1) == p.after(x, count) } by {
+    wrappoly.first_step_can_go_first(p, x, count - 1)
+  }
+
+  equal_exactly_when_they_agree(p.repeat(count), p.repeat(count - 1).compose(p))
+}
+
+pub proof fn repeating_the_inverse_undoes_a_repeat(p: Polynomial, q: Polynomial, count: u64) {
+  require p.inverse() == some(q)
+  claim q.repeat(count).compose(p.repeat(count)) == Polynomial.identity(p.width)
+  claim p.repeat(count).compose(q.repeat(count)) == Polynomial.identity(p.width)
+
+  prove every x: u64 {
+    q.after(p.after(x, count), count) == wrapped(p.width, x)
+      and p.after(q.after(x, count), count) == wrapped(p.width, x)
+  } by {
+    wrappoly.steps_are_retraced(p, q, x, count)
+    wrappoly.steps_are_retraced(q, p, x, count)
+  }
+
+  identity = Polynomial.identity(p.width)
+  equal_exactly_when_they_agree(q.repeat(count).compose(p.repeat(count)), identity)
+  equal_exactly_when_they_agree(p.repeat(count).compose(q.repeat(count)), identity)
 }

@@ -5,7 +5,7 @@
 
 pub module
 
-part proofs/wrappoly
+part proofs/wrappoly, proofs/streams
 
 must not panic
 
@@ -239,14 +239,36 @@ pub spec fn Polynomial.undoes(self, other: Polynomial) -> Bool {
   every x: u64 { @evaluate(other.evaluate(x)) == wrapped(@width, x) }
 }
 
+// Where the seed's stream is after this many steps, taken one at a time.
+pub spec fn Polynomial.after(self, seed: u64, steps: Int) -> u64 {
+  claim result < 1 << @width
+
+  if steps <= 0 { u64(wrapped(@width, seed)) } else { @evaluate(@after(seed, steps - 1)) }
+}
+
+pub spec fn Polynomial.takes_steps_of(self, other: Polynomial, count: Int) -> Bool {
+  @width == other.width and every x: u64 { @evaluate(x) == other.after(x, count) }
+}
+
 // Returns the polynomial that takes this many steps at once, where a step applies this one once.
 // The count doesn't wrap at the width. To go backward, repeat the inverse.
 pub fn Polynomial.repeat(self, count: u64) -> Polynomial {
+  claim terminates
+  claim result.takes_steps_of(self, count)
+
   // Each pass doubles the steps so far, and adds the count's next bit.
   var total = Polynomial.identity(@width)
+  spec var taken: Int = 0
   for bit in reverse 0..64 {
+    invariant taken == count / (1 << bit) and total.takes_steps_of(self, taken)
+
+    proof twice_is_twice_as_far(self, total, taken)
     total = total.compose(total)
-    if (count >> bit) % 2 == 1 { total = @compose(total) }
+    spec taken *= 2
+    if (count >> bit) % 2 == 1 {
+      total = @compose(total)
+      spec taken += 1
+    }
   }
 
   total
