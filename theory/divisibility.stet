@@ -107,3 +107,17 @@ pub proof fn twos_cancel(bits: Int, twos: Int, n: Int) {
   require 0 <= twos <= bits, congruent(bits, n * (1 << twos), 0)
   claim congruent(bits - twos, n, 0)
 }
+
+// Of three numbers that share their low bits, two share the next bit too.
+pub proof fn next_bit_has_two_values(bits: Int, a: Int, b: Int, c: Int) {
+  require congruent(bits, a, b), congruent(bits, b, c)
+  claim congruent(bits + 1, a, b) or congruent(bits + 1, b, c) or congruent(bits + 1, a, c)
+
+  unit = 1 << bits
+  (i, j) = ((a - b) / unit, (b - c) / unit)
+  divides_exactly(unit, a - b)
+  divides_exactly(unit, b - c)
+  divides_multiple(2 * unit, i / 2)
+  divides_multiple(2 * unit, j / 2)
+  divides_multiple(2 * unit, (i + j) / 2)
+}

@@ -21,7 +21,7 @@ proof fn taylor(terms: [Int], x: Int, h: Int) {
   if terms.size > 0 { taylor(terms[1..], x, h) }
 }
 
-proof fn slope_of_congruent_inputs(bits: Int, terms: [Int], x: Int, y: Int) {
+pub proof fn slope_of_congruent_inputs(bits: Int, terms: [Int], x: Int, y: Int) {
   require congruent(bits, x, y)
   claim congruent(bits, slope(terms, x), slope(terms, y))
 
@@ -73,19 +73,26 @@ pub proof fn newton_step(terms: [Int], x: Int, target: Int, inverse: Int, bits: 
 
 pub proof fn no_two_inputs_collide(bits: Int, terms: [Int], x: Int, y: Int) {
   require passes_rivest_test(terms), congruent(bits, value(terms, y), value(terms, x))
-  decreases bits
   claim congruent(bits, y, x)
 
-  h = y - x
   if bits == 0 { return }
 
   test_holds_everywhere(terms, x)
-  if bits == 1 {
-    test_holds_everywhere(terms, y)
-    return
-  }
+  test_holds_everywhere(terms, y)
+  divisibility.congruent_in_fewer_bits(bits, 1, value(terms, y), value(terms, x))
+  odd_slope_keeps_apart(bits, terms, x, y)
+}
 
-  no_two_inputs_collide(bits - 1, terms, x, y)
+pub proof fn odd_slope_keeps_apart(bits: Int, terms: [Int], x: Int, y: Int) {
+  require congruent(1, slope(terms, x), 1), congruent(1, y, x)
+  require congruent(bits, value(terms, y), value(terms, x))
+  decreases bits
+  claim congruent(bits, y, x)
+
+  if bits <= 1 { return }
+
+  h = y - x
+  odd_slope_keeps_apart(bits - 1, terms, x, y)
   taylor(terms, x, h)
 
   // The slope is odd and h * h wraps to zero, so the values differ by h itself.
@@ -149,4 +156,17 @@ pub proof fn even_slope_collides(bits: Int, terms: [Int], x: Int) {
 
   // Then h times the slope wraps to zero.
   divisibility.twos_add_up(bits - 1, h, 1, slope(terms, x), bits)
+}
+
+// Where the slope is even, two inputs that share some low bits give values that share one more.
+pub proof fn even_slope_draws_together(bits: Int, terms: [Int], x: Int, y: Int) {
+  require bits >= 1, congruent(bits, y, x), not congruent(1, slope(terms, x), 1)
+  claim congruent(bits + 1, value(terms, y), value(terms, x))
+
+  h = y - x
+  taylor(terms, x, h)
+  divisibility.one_bit_is_parity(slope(terms, x), 0)
+  divisibility.twos_add_up(bits, h, 1, slope(terms, x), bits + 1)
+  divisibility.twos_add_up(bits, h, bits, h, bits + 1)
+  divisibility.divides_sum(1 << (bits + 1), 1, h * slope(terms, x), curve(terms, x, h), h * h)
 }
