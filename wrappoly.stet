@@ -18,6 +18,8 @@ import ./theory/divisibility { congruent, wrapped }
 import ./theory/formulas { Formula, agree, value }
 import ./theory/lifting { passes_rivest_test }
 import ./theory/notation { is_unbroken, read_formula, read_sum, read_term }
+import ./theory/periods { cycle_doublings }
+import ./theory/streams { is_on_cycle, iterate, meets }
 import ./theory/vanishing
 
 // A number of bits, from 1 to 64.
@@ -287,19 +289,52 @@ pub data Cycle {
 // Returns the lead-in and the cycle length of the seed's stream. A seed that's too wide wraps
 // around.
 pub fn Polynomial.cycle(self, seed: u64) -> Cycle {
+  spec entry = @after(seed, result.lead_in)
+
+  claim terminates
+  claim 0 <= result.lead_in < 2 * @width
+  claim every earlier in 0..result.lead_in { not @comes_back(@after(seed, earlier)) }
+  claim @first_comes_back_after(entry, result.length)
+  claim any doublings in 0..@width + 1 { result.length == 1 << doublings }
+
   jumps = @jumps()
 
   // A lead-in is shorter than twice the width, so it can be walked.
   var at = low_bits(seed, @width), lead_in = 0
   while not jumps.comes_back(at) {
+    invariant 0 <= lead_in < 2 * @width and at == @after(seed, lead_in)
+    invariant every earlier in 0..lead_in { not @comes_back(@after(seed, earlier)) }
+    decreases 2 * @width - lead_in
+
+    proof lead_in_ends(self, seed)
     at = @evaluate(at)
     lead_in += 1
   }
 
   var doublings = 0
-  while jumps.ahead(doublings, at) != at { doublings += 1 }
+  while jumps.ahead(doublings, at) != at {
+    invariant 0 <= doublings <= doublings_around(self, at)
+    decreases @width - doublings
 
+    proof only_long_jumps_come_back(self, at, doublings)
+    doublings += 1
+  }
+
+  proof only_long_jumps_come_back(self, at, doublings)
+  proof lap_is_the_fewest_steps(self, at)
   Cycle { lead_in, length: i128(1) << doublings }
+}
+
+// A number of steps, with no upper limit.
+pub spec data Steps { count: Int }
+
+pub spec fn Polynomial.comes_back(self, x: u64) -> Bool {
+  opaque
+  any steps: Steps { steps.count >= 1 and @after(x, steps.count) == x }
+}
+
+pub spec fn Polynomial.first_comes_back_after(self, x: u64, steps: Int) -> Bool {
+  steps >= 1 and @after(x, steps) == x and every fewer in 1..steps { @after(x, fewer) != x }
 }
 
 // Whether one cycle runs through every value of the width.
@@ -317,31 +352,52 @@ pub fn Polynomial.distance(self, seed: u64, target: u64) -> u64? {
     steps += 1
   }
 
-  steps + (try jumps.distance_around(@width, at, goal))
+  steps + (try jumps.distance_around(at, goal))
 }
 
 // A polynomial repeated 1, 2, 4 and so on up to 2^width times. Every cycle has one of those
 // lengths.
-type Jumps { repeats: List<Polynomial> }
+type Jumps { step: Polynomial, repeats: List<Polynomial> }
+  claim @repeats.size == @step.width + 1
+  claim every k, jump in @repeats { jump.takes_steps_of(@step, 1 << k) }
 
 fn Polynomial.jumps(self) -> Jumps {
-  var repeats: List<Polynomial> = [self]
-  for k in 0..@width { repeats.push(repeats[k].compose(repeats[k])) }
+  claim identical(result.step, self)
 
-  Jumps { repeats }
+  var repeats: List<Polynomial> = [self]
+  proof one_step_is_evaluating(self)
+  for k in 0..@width {
+    invariant repeats.size == k + 1
+      and every j, jump in repeats { jump.takes_steps_of(self, 1 << j) }
+
+    proof twice_is_twice_as_far(self, repeats[k], 1 << k)
+    repeats.push(repeats[k].compose(repeats[k]))
+  }
+
+  Jumps { step: self, repeats }
 }
 
 // Returns the value that's 2^doublings steps after x.
-fn Jumps.ahead(self, doublings: Int, x: u64) -> u64 { @repeats[doublings].evaluate(x) }
+fn Jumps.ahead(self, doublings: Int, x: u64) -> u64 {
+  require 0 <= doublings <= @step.width
+  claim result == @step.after(x, 1 << doublings)
+
+  @repeats[doublings].evaluate(x)
+}
 
 // Whether x is on a cycle. The longest jump goes around any cycle a whole number of times.
-fn Jumps.comes_back(self, x: u64) -> Bool { @ahead(@repeats.size - 1, x) == x }
+fn Jumps.comes_back(self, x: u64) -> Bool {
+  claim result == @step.comes_back(x)
+
+  proof longest_jump_comes_back(@step, x)
+  @ahead(@step.width, x) == x
+}
 
 // Returns the distance to the goal from a start that's on a cycle. It matches the goal one bit at a
 // time, from the lowest.
-fn Jumps.distance_around(self, width: Width, start: u64, goal: u64) -> u64? {
+fn Jumps.distance_around(self, start: u64, goal: u64) -> u64? {
   var at = start, steps: u64 = 0, doublings = 0
-  for matched in 0..width {
+  for matched in 0..@step.width {
     // The matched bits come back every 2^doublings steps, so only that jump leaves them alone.
     // Either it flips the next bit, whose cycle is then twice as long, or nothing can.
     bits = matched + 1

@@ -1,0 +1,85 @@
+// A cycle's exact length. Each bit either doubles the length that the bits below it have, or leaves
+// it alone.
+
+import ./divisibility { congruent }
+import ./streams { is_on_cycle, meets }
+
+// The cycle that x is on has length 2 to this power.
+pub spec fn cycle_doublings(bits: Int, terms: [Int], x: Int) -> Int {
+  claim 0 <= result <= max(bits, 0)
+
+  if bits <= 0 { return 0 }
+  fewer = cycle_doublings(bits - 1, terms, x)
+  if meets(bits, terms, x, 0, 1 << fewer) { fewer } else { fewer + 1 }
+}
+
+pub proof fn on_cycle_in_fewer_bits(bits: Int, fewer: Int, terms: [Int], x: Int) {
+  require is_on_cycle(bits, terms, x), 0 <= fewer <= bits
+  claim is_on_cycle(fewer, terms, x)
+
+  streams.meets_in_fewer_bits(bits, fewer, terms, x, 0, 1 << bits)
+  streams.coming_back_is_on_cycle(fewer, terms, x, 1 << bits)
+}
+
+proof fn one_lap_comes_back(bits: Int, terms: [Int], x: Int) {
+  require is_on_cycle(bits, terms, x)
+  decreases bits
+  claim meets(bits, terms, x, 0, 1 << cycle_doublings(bits, terms, x))
+
+  if bits == 0 { return }
+
+  lap = 1 << cycle_doublings(bits - 1, terms, x)
+  on_cycle_in_fewer_bits(bits, bits - 1, terms, x)
+  one_lap_comes_back(bits - 1, terms, x)
+  streams.next_bit_meets(bits - 1, terms, x, 0, lap)
+  streams.meets_from_the_start(bits, terms, x, 1 << bits, lap, 2 * lap)
+}
+
+proof fn only_whole_laps_come_back(bits: Int, terms: [Int], x: Int, steps: Int) {
+  require is_on_cycle(bits, terms, x), meets(bits, terms, x, 0, steps)
+  decreases bits
+  claim congruent(cycle_doublings(bits, terms, x), steps, 0)
+
+  if bits == 0 { return }
+
+  fewer = cycle_doublings(bits - 1, terms, x)
+  lap = 1 << fewer
+  on_cycle_in_fewer_bits(bits, bits - 1, terms, x)
+  streams.meets_in_fewer_bits(bits, bits - 1, terms, x, 0, steps)
+  only_whole_laps_come_back(bits - 1, terms, x, steps)
+  if meets(bits, terms, x, 0, lap) { return }
+
+  // Two of the shorter laps come back, and one doesn't, so no odd number of them does.
+  pairs = steps / lap / 2
+  divisibility.divides_exactly(lap, steps)
+  divisibility.divides_multiple(2 * lap, pairs)
+  if steps / lap % 2 == 1 {
+    one_lap_comes_back(bits, terms, x)
+    streams.meets_after_laps(bits, terms, x, 0, 2 * lap, pairs)
+    streams.meets_later(bits, terms, x, 0, pairs * (2 * lap), lap)
+    streams.meets_in_turn(bits, terms, x, 0, steps, lap)
+  }
+}
+
+pub proof fn meeting_is_whole_laps_apart(bits: Int, terms: [Int], x: Int, a: Int, b: Int) {
+  spec doublings = cycle_doublings(bits, terms, x)
+
+  require is_on_cycle(bits, terms, x), a >= 0, b >= 0
+
+  claim meets(bits, terms, x, a, b) == congruent(doublings, a, b)
+
+  (early, gap, lap) = (min(a, b), max(a, b) - min(a, b), 1 << doublings)
+  if meets(bits, terms, x, a, b) {
+    streams.meets_in_turn(bits, terms, x, a, a, b)
+    streams.meets_from_the_start(bits, terms, x, 1 << bits, early, gap)
+    only_whole_laps_come_back(bits, terms, x, gap)
+    divisibility.divides_sum(lap, -1, gap, 0, gap)
+  } else if congruent(doublings, a, b) {
+    divisibility.congruent_in_turn(doublings, a, a, b)
+    divisibility.divides_exactly(lap, gap)
+    one_lap_comes_back(bits, terms, x)
+    streams.meets_after_laps(bits, terms, x, 0, lap, gap / lap)
+    streams.meets_later(bits, terms, x, 0, gap, early)
+    streams.meets_in_turn(bits, terms, x, early, early, early + gap)
+  }
+}
