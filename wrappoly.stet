@@ -338,7 +338,26 @@ pub spec fn Polynomial.first_comes_back_after(self, x: u64, steps: Int) -> Bool 
 }
 
 // Whether one cycle runs through every value of the width.
-pub fn Polynomial.has_full_period(self) -> Bool { @cycle(0).length == i128(1) << @width }
+pub fn Polynomial.has_full_period(self) -> Bool {
+  claim terminates
+  claim result == @every_seed_reaches_every_value()
+
+  cycle = @cycle(0)
+  proof one_length_settles_full_period(self, @after(0, cycle.lead_in), cycle.length)
+  cycle.length == i128(1) << @width
+}
+
+pub spec fn Polynomial.every_seed_reaches_every_value(self) -> Bool {
+  every seed: u64 {
+    every target: u64 { @reaches(seed, target) }
+  }
+}
+
+pub spec fn Polynomial.reaches(self, seed: u64, target: u64) -> Bool {
+  any steps: Steps {
+    steps.count >= 0 and @after(seed, steps.count) == wrapped(@width, target)
+  }
+}
 
 // Returns the fewest steps after which the seed's stream is at the target, or none if it never gets
 // there. A seed or a target that's too wide wraps around.

@@ -147,3 +147,68 @@ proof fn only_long_jumps_come_back(p: Polynomial, x: u64, doublings: Int) {
 
   lap_is_the_fewest_steps(p, x)
 }
+
+proof fn is_at_when_congruent(p: Polynomial, seed: u64, steps: Int, y: Int) {
+  require steps >= 0
+
+  spec exact = iterate(p.coefficients, seed, steps)
+  claim (p.after(seed, steps) == wrapped(p.width, y)) == congruent(p.width, exact, y)
+
+  stream_is_exact_in_its_bits(p, seed, steps)
+  divisibility.congruent_wraps_alike(p.width, p.after(seed, steps), exact)
+  divisibility.congruent_wraps_alike(p.width, exact, y)
+}
+
+// The route goes from the seed around to x, and on from there to the target.
+proof fn a_full_cycle_joins_any_two(p: Polynomial, x: u64, seed: u64, target: u64) {
+  require p.comes_back(x), doublings_around(p, x) == p.width
+  claim p.reaches(seed, target) and p.comes_back(p.after(seed, 0))
+
+  lap = 1 << p.width
+  from = periods.steps_to(p.width, p.coefficients, x, seed)
+  to = periods.steps_to(p.width, p.coefficients, x, target)
+  longest_jump_comes_back(p, x)
+  periods.a_full_cycle_misses_nothing(p.width, p.coefficients, x, seed)
+  periods.a_full_cycle_misses_nothing(p.width, p.coefficients, x, target)
+  is_at_when_congruent(p, x, from, seed)
+  is_at_when_congruent(p, x, to, target)
+
+  route = Steps { count: lap - from + to }
+  steps_add_up(p, seed, 0, route.count)
+  steps_add_up(p, x, from, route.count)
+  steps_add_up(p, x, lap, to)
+  prove p.after(seed, route.count) == wrapped(p.width, target)
+
+  prove p.after(x, from) == p.after(seed, 0)
+  steps_add_up(p, x, from, lap)
+  steps_add_up(p, x, lap, from)
+  longest_jump_comes_back(p, p.after(seed, 0))
+}
+
+proof fn one_length_settles_full_period(p: Polynomial, x: u64, length: Int) {
+  require p.first_comes_back_after(x, length)
+  claim (length == 1 << p.width) == p.every_seed_reaches_every_value()
+
+  lap = Steps { count: length }
+  prove p.after(x, lap.count) == x and p.comes_back(x)
+  lap_is_the_fewest_steps(p, x)
+  prove length == 1 << doublings_around(p, x)
+  if doublings_around(p, x) == p.width {
+    prove every seed: u64 {
+      every target: u64 { p.reaches(seed, target) }
+    } by {
+      a_full_cycle_joins_any_two(p, x, seed, target)
+    }
+  } else {
+    missed = periods.missed_value(p.width, p.coefficients, x)
+    longest_jump_comes_back(p, x)
+    prove every steps: Steps {
+      if steps.count >= 0 { p.after(x, steps.count) != wrapped(p.width, missed) }
+    } by {
+      periods.a_shorter_cycle_misses_one(p.width, p.coefficients, x, steps.count)
+      is_at_when_congruent(p, x, steps.count, missed)
+    }
+
+    prove not p.reaches(x, u64(wrapped(p.width, missed)))
+  }
+}

@@ -2,7 +2,7 @@
 // it alone.
 
 import ./divisibility { congruent }
-import ./streams { is_on_cycle, meets }
+import ./streams { is_on_cycle, iterate, meets }
 
 // The cycle that x is on has length 2 to this power.
 pub spec fn cycle_doublings(bits: Int, terms: [Int], x: Int) -> Int {
@@ -81,5 +81,89 @@ pub proof fn meeting_is_whole_laps_apart(bits: Int, terms: [Int], x: Int, a: Int
     streams.meets_after_laps(bits, terms, x, 0, lap, gap / lap)
     streams.meets_later(bits, terms, x, 0, gap, early)
     streams.meets_in_turn(bits, terms, x, early, early, early + gap)
+  }
+}
+
+// Whether the bit above these makes the cycle twice as long.
+pub spec fn next_bit_doubles(bits: Int, terms: [Int], x: Int) -> Bool {
+  cycle_doublings(bits + 1, terms, x) > cycle_doublings(bits, terms, x)
+}
+
+// From anywhere on the cycle, a lap of the low bits flips the next bit just if that bit doubles it.
+pub proof fn a_lap_may_flip_the_next_bit(bits: Int, terms: [Int], x: Int, a: Int) {
+  spec lap = 1 << cycle_doublings(bits, terms, x)
+
+  require bits >= 0, is_on_cycle(bits + 1, terms, x), a >= 0
+
+  claim meets(bits, terms, x, a + lap, a)
+  claim meets(bits + 1, terms, x, a + lap, a) == not next_bit_doubles(bits, terms, x)
+
+  on_cycle_in_fewer_bits(bits + 1, bits, terms, x)
+  meeting_is_whole_laps_apart(bits, terms, x, a + lap, a)
+  meeting_is_whole_laps_apart(bits + 1, terms, x, a + lap, a)
+}
+
+pub proof fn low_bits_settle_the_next(bits: Int, terms: [Int], x: Int, a: Int, b: Int) {
+  require is_on_cycle(bits + 1, terms, x), not next_bit_doubles(bits, terms, x)
+  require meets(bits, terms, x, a, b)
+  claim meets(bits + 1, terms, x, a, b)
+
+  on_cycle_in_fewer_bits(bits + 1, bits, terms, x)
+  meeting_is_whole_laps_apart(bits, terms, x, a, b)
+  meeting_is_whole_laps_apart(bits + 1, terms, x, a, b)
+}
+
+// The steps from x to y, on a cycle that every bit doubles.
+pub spec fn steps_to(bits: Int, terms: [Int], x: Int, y: Int) -> Int {
+  claim 0 <= result < 1 << max(bits, 0)
+
+  if bits <= 0 { return 0 }
+  steps = steps_to(bits - 1, terms, x, y)
+  if congruent(bits, iterate(terms, x, steps), y) { steps } else { steps + (1 << (bits - 1)) }
+}
+
+pub proof fn a_full_cycle_misses_nothing(bits: Int, terms: [Int], x: Int, y: Int) {
+  require is_on_cycle(bits, terms, x), cycle_doublings(bits, terms, x) == bits
+  decreases bits
+  claim congruent(bits, iterate(terms, x, steps_to(bits, terms, x, y)), y)
+
+  if bits == 0 { return }
+
+  steps = steps_to(bits - 1, terms, x, y)
+  flipped = iterate(terms, x, steps + (1 << (bits - 1)))
+  on_cycle_in_fewer_bits(bits, bits - 1, terms, x)
+  a_full_cycle_misses_nothing(bits - 1, terms, x, y)
+  a_lap_may_flip_the_next_bit(bits - 1, terms, x, steps)
+  divisibility.next_bit_has_two_values(bits - 1, flipped, iterate(terms, x, steps), y)
+}
+
+// x, after flipping a bit that doesn't double its cycle.
+pub spec fn missed_value(bits: Int, terms: [Int], x: Int) -> Int {
+  if bits <= 0 { return x }
+  if next_bit_doubles(bits - 1, terms, x) {
+    missed_value(bits - 1, terms, x)
+  } else {
+    x + (1 << (bits - 1))
+  }
+}
+
+pub proof fn a_shorter_cycle_misses_one(bits: Int, terms: [Int], x: Int, steps: Int) {
+  spec (reached, missed) = (iterate(terms, x, steps), missed_value(bits, terms, x))
+
+  require is_on_cycle(bits, terms, x), cycle_doublings(bits, terms, x) < bits, steps >= 0
+  decreases bits
+
+  claim not congruent(bits, reached, missed)
+
+  if not congruent(bits, reached, missed) { return }
+
+  divisibility.congruent_in_fewer_bits(bits, bits - 1, reached, missed)
+  if next_bit_doubles(bits - 1, terms, x) {
+    on_cycle_in_fewer_bits(bits, bits - 1, terms, x)
+    a_shorter_cycle_misses_one(bits - 1, terms, x, steps)
+  } else {
+    divisibility.congruent_in_turn(bits - 1, reached, missed, x)
+    low_bits_settle_the_next(bits - 1, terms, x, steps, 0)
+    divisibility.congruent_in_turn(bits, missed, reached, x)
   }
 }
