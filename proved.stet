@@ -89,7 +89,7 @@ pub fn any_formula_can_be_built(width: Width, unsigned: [u64], signed: [Int], n:
   _ = Polynomial.identity(width)
 }
 
-pub fn any_polynomial_can_be_used(p: Polynomial, q: Polynomial, x: u64) {
+pub fn any_polynomial_can_be_used(p: Polynomial, q: Polynomial, x: u64, y: u64) {
   require p.width == q.width
   claim never panics
   claim terminates
@@ -98,7 +98,7 @@ pub fn any_polynomial_can_be_used(p: Polynomial, q: Polynomial, x: u64) {
   _ = (p.plus(q), p.minus(q), p.times(q), p.compose(q))
   _ = (p == q, p.separating_input(q))
   _ = (p.is_reversible(), p.inverse())
-  _ = (p.repeat(x), p.cycle(x), p.has_full_period())
+  _ = (p.repeat(x), p.cycle(x), p.has_full_period(), p.distance(x, y))
 }
 
 // Something stored under one polynomial is found under another exactly when the two are equal.

@@ -18,7 +18,7 @@ import ./theory/divisibility { congruent, wrapped }
 import ./theory/formulas { Formula, agree, value }
 import ./theory/lifting { passes_rivest_test }
 import ./theory/notation { is_unbroken, read_formula, read_sum, read_term }
-import ./theory/periods { cycle_doublings }
+import ./theory/periods { cycle_doublings, next_bit_doubles }
 import ./theory/streams { is_on_cycle, iterate, meets }
 import ./theory/vanishing
 
@@ -362,16 +362,36 @@ pub spec fn Polynomial.reaches(self, seed: u64, target: u64) -> Bool {
 // Returns the fewest steps after which the seed's stream is at the target, or none if it never gets
 // there. A seed or a target that's too wide wraps around.
 pub fn Polynomial.distance(self, seed: u64, target: u64) -> u64? {
+  claim terminates
+  claim (result is not none) == @reaches(seed, target)
+  claim if result is some(count) { @first_reaches_after(seed, target, count) }
+
   jumps = @jumps()
   goal = low_bits(target, @width)
   var at = low_bits(seed, @width), steps: u64 = 0
   while not jumps.comes_back(at) {
+    invariant steps < 2 * @width and at == @after(seed, steps)
+    invariant every earlier in 0..steps { @after(seed, earlier) != goal }
+    invariant steps == 0 or not @comes_back(@after(seed, 0))
+    decreases 2 * @width - steps
+
+    proof being_there_is_reaching(self, seed, target, steps)
     if at == goal { return steps }
+
+    proof lead_in_ends(self, seed)
     at = @evaluate(at)
     steps += 1
   }
 
-  steps + (try jumps.distance_around(at, goal))
+  proof only_the_cycle_is_left(self, seed, target, steps)
+  rest = try jumps.distance_around(at, goal)
+  proof distances_add_up(self, seed, target, steps, rest)
+  steps + rest
+}
+
+pub spec fn Polynomial.first_reaches_after(self, seed: u64, target: u64, steps: Int) -> Bool {
+  goal = wrapped(@width, target)
+  @after(seed, steps) == goal and every fewer in 0..steps { @after(seed, fewer) != goal }
 }
 
 // A polynomial repeated 1, 2, 4 and so on up to 2^width times. Every cycle has one of those
@@ -415,13 +435,25 @@ fn Jumps.comes_back(self, x: u64) -> Bool {
 // Returns the distance to the goal from a start that's on a cycle. It matches the goal one bit at a
 // time, from the lowest.
 fn Jumps.distance_around(self, start: u64, goal: u64) -> u64? {
+  proved require @step.comes_back(start) and goal < 1 << @step.width
+  claim (result is not none) == @step.reaches(start, goal)
+  claim if result is some(count) {
+    @step.first_reaches_after(start, goal, count) and count < 1 << doublings_around(@step, start)
+  }
+
   var at = start, steps: u64 = 0, doublings = 0
+  proof longest_jump_comes_back(@step, start)
   for matched in 0..@step.width {
+    invariant at == @step.after(start, steps) and wrapped(matched, at) == wrapped(matched, goal)
+    invariant doublings == cycle_doublings(matched, @step.coefficients, start)
+    invariant steps < 1 << doublings
+
     // The matched bits come back every 2^doublings steps, so only that jump leaves them alone.
     // Either it flips the next bit, whose cycle is then twice as long, or nothing can.
     bits = matched + 1
     next = @ahead(doublings, at)
     is_wrong = low_bits(at, bits) != low_bits(goal, bits)
+    proof a_jump_may_mend_the_next_bit(@step, start, goal, matched, steps)
     if low_bits(next, bits) != low_bits(at, bits) {
       if is_wrong {
         at = next
@@ -430,10 +462,12 @@ fn Jumps.distance_around(self, start: u64, goal: u64) -> u64? {
 
       doublings += 1
     } else if is_wrong {
+      proof a_stuck_bit_is_never_mended(@step, start, goal, matched, steps)
       return none
     }
   }
 
+  proof the_first_lap_is_soonest(@step, start, goal, steps)
   steps
 }
 

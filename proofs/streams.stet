@@ -212,3 +212,107 @@ proof fn one_length_settles_full_period(p: Polynomial, x: u64, length: Int) {
     prove not p.reaches(x, u64(wrapped(p.width, missed)))
   }
 }
+
+proof fn being_there_is_reaching(p: Polynomial, seed: u64, target: u64, count: Int) {
+  require count >= 0
+  claim if p.after(seed, count) == wrapped(p.width, target) { p.reaches(seed, target) }
+
+  steps = Steps { count }
+  prove p.after(seed, steps.count) == p.after(seed, count)
+}
+
+proof fn a_jump_may_mend_the_next_bit(p: Polynomial, x: u64, goal: u64, matched: Int, steps: Int) {
+  spec (short, bits) = (p.coefficients, matched + 1)
+  spec lap = 1 << cycle_doublings(matched, short, x)
+  spec (at, next) = (p.after(x, steps), p.after(x, steps + lap))
+
+  require p.comes_back(x), 0 <= matched < p.width, steps >= 0
+  require wrapped(matched, at) == wrapped(matched, goal)
+
+  claim p.after(at, lap) == next
+  claim (wrapped(bits, next) != wrapped(bits, at)) == next_bit_doubles(matched, short, x)
+  claim if next_bit_doubles(matched, short, x) {
+    wrapped(bits, at) == wrapped(bits, goal) or wrapped(bits, next) == wrapped(bits, goal)
+  }
+
+  steps_add_up(p, x, steps, lap)
+  longest_jump_comes_back(p, x)
+  periods.on_cycle_in_fewer_bits(p.width, bits, short, x)
+  periods.a_lap_may_flip_the_next_bit(matched, short, x, steps)
+  same_low_bits_is_meeting(p, x, matched, steps + lap, steps)
+  same_low_bits_is_meeting(p, x, bits, steps + lap, steps)
+
+  divisibility.congruent_wraps_alike(matched, next, at)
+  divisibility.congruent_wraps_alike(matched, at, goal)
+  divisibility.next_bit_has_two_values(matched, next, at, goal)
+  divisibility.congruent_wraps_alike(bits, next, at)
+  divisibility.congruent_wraps_alike(bits, at, goal)
+  divisibility.congruent_wraps_alike(bits, next, goal)
+}
+
+proof fn a_stuck_bit_is_never_mended(p: Polynomial, x: u64, goal: u64, matched: Int, steps: Int) {
+  spec (short, bits, at) = (p.coefficients, matched + 1, p.after(x, steps))
+
+  require p.comes_back(x), 0 <= matched < p.width, steps >= 0, goal < 1 << p.width
+  require not next_bit_doubles(matched, short, x)
+  require wrapped(matched, at) == wrapped(matched, goal), wrapped(bits, at) != wrapped(bits, goal)
+
+  claim not p.reaches(x, goal)
+
+  longest_jump_comes_back(p, x)
+  periods.on_cycle_in_fewer_bits(p.width, bits, short, x)
+  prove every other: Steps {
+    if other.count >= 0 { p.after(x, other.count) != goal }
+  } by {
+    if p.after(x, other.count) == goal {
+      same_low_bits_is_meeting(p, x, matched, steps, other.count)
+      periods.low_bits_settle_the_next(matched, short, x, steps, other.count)
+      same_low_bits_is_meeting(p, x, bits, steps, other.count)
+    }
+  }
+}
+
+proof fn the_first_lap_is_soonest(p: Polynomial, x: u64, goal: u64, steps: Int) {
+  require p.comes_back(x), 0 <= steps < 1 << doublings_around(p, x), p.after(x, steps) == goal
+  claim p.reaches(x, goal) and p.first_reaches_after(x, goal, steps)
+
+  being_there_is_reaching(p, x, goal, steps)
+  prove every fewer in 0..steps { p.after(x, fewer) != goal } by {
+    same_value_is_whole_laps_apart(p, x, steps, fewer)
+  }
+}
+
+proof fn only_the_cycle_is_left(p: Polynomial, seed: u64, target: u64, lead_in: Int) {
+  spec (entry, goal) = (p.after(seed, lead_in), u64(wrapped(p.width, target)))
+
+  require lead_in >= 0, every earlier in 0..lead_in { p.after(seed, earlier) != goal }
+
+  claim if p.reaches(seed, target) { p.reaches(entry, goal) }
+
+  prove every steps: Steps {
+    if steps.count >= 0 and p.after(seed, steps.count) == goal { p.reaches(entry, goal) }
+  } by {
+    steps_add_up(p, seed, lead_in, steps.count - lead_in)
+    being_there_is_reaching(p, entry, goal, steps.count - lead_in)
+  }
+}
+
+proof fn distances_add_up(p: Polynomial, seed: u64, target: u64, lead_in: Int, rest: Int) {
+  spec (entry, goal) = (p.after(seed, lead_in), u64(wrapped(p.width, target)))
+
+  require 0 <= lead_in < 2 * p.width, every earlier in 0..lead_in { p.after(seed, earlier) != goal }
+  require p.comes_back(entry), lead_in == 0 or not p.comes_back(p.after(seed, 0))
+  require 0 <= rest < 1 << doublings_around(p, entry), p.first_reaches_after(entry, goal, rest)
+
+  claim p.reaches(seed, target) and p.first_reaches_after(seed, target, lead_in + rest)
+  claim lead_in + rest < 1 << 64
+
+  steps_add_up(p, seed, lead_in, rest)
+  being_there_is_reaching(p, seed, target, lead_in + rest)
+  prove every fewer in lead_in..lead_in + rest { p.after(seed, fewer) != goal } by {
+    steps_add_up(p, seed, lead_in, fewer - lead_in)
+  }
+
+  // A full cycle has no lead-in, and any other is at most half as long, so the sum fits in a word.
+  if doublings_around(p, entry) == p.width { a_full_cycle_joins_any_two(p, entry, seed, target) }
+}
