@@ -141,6 +141,8 @@ pub proof fn repeating_the_inverse_undoes_a_repeat(p: Polynomial, q: Polynomial,
       and p.after(q.after(x, count), count) == wrapped(p.width, x)
   } by {
     wrappoly.steps_are_retraced(p, q, x, count)
+
+    // Each undoes the other, so it goes both ways.
     wrappoly.steps_are_retraced(q, p, x, count)
   }
 

@@ -303,7 +303,6 @@ pub fn Polynomial.cycle(self, seed: u64) -> Cycle {
   var at = low_bits(seed, @width), lead_in = 0
   while not jumps.comes_back(at) {
     invariant 0 <= lead_in < 2 * @width and at == @after(seed, lead_in)
-    invariant every earlier in 0..lead_in { not @comes_back(@after(seed, earlier)) }
     decreases 2 * @width - lead_in
 
     proof lead_in_ends(self, seed)
@@ -320,7 +319,6 @@ pub fn Polynomial.cycle(self, seed: u64) -> Cycle {
     doublings += 1
   }
 
-  proof only_long_jumps_come_back(self, at, doublings)
   proof lap_is_the_fewest_steps(self, at)
   Cycle { lead_in, length: i128(1) << doublings }
 }
@@ -371,11 +369,8 @@ pub fn Polynomial.distance(self, seed: u64, target: u64) -> u64? {
   var at = low_bits(seed, @width), steps: u64 = 0
   while not jumps.comes_back(at) {
     invariant steps < 2 * @width and at == @after(seed, steps)
-    invariant every earlier in 0..steps { @after(seed, earlier) != goal }
-    invariant steps == 0 or not @comes_back(@after(seed, 0))
     decreases 2 * @width - steps
 
-    proof being_there_is_reaching(self, seed, target, steps)
     if at == goal { return steps }
 
     proof lead_in_ends(self, seed)
@@ -442,7 +437,6 @@ fn Jumps.distance_around(self, start: u64, goal: u64) -> u64? {
   }
 
   var at = start, steps: u64 = 0, doublings = 0
-  proof longest_jump_comes_back(@step, start)
   for matched in 0..@step.width {
     invariant at == @step.after(start, steps) and wrapped(matched, at) == wrapped(matched, goal)
     invariant doublings == cycle_doublings(matched, @step.coefficients, start)

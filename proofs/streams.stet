@@ -25,7 +25,6 @@ internal proof fn first_step_can_go_first(p: Polynomial, x: u64, count: Int) {
   claim p.after(p.evaluate(x), count) == p.after(x, count + 1)
 
   one_step_is_evaluating(p)
-  steps_add_up(p, x, 1, count)
 }
 
 internal proof fn steps_are_retraced(p: Polynomial, q: Polynomial, x: u64, count: Int) {
@@ -42,21 +41,11 @@ proof fn stream_is_exact_in_its_bits(p: Polynomial, seed: u64, steps: Int) {
   require steps >= 0
   claim congruent(p.width, p.after(seed, steps), iterate(p.coefficients, seed, steps))
 
-  if steps == 0 {
-    divisibility.wrapping_is_congruent(p.width, seed)
-    return
-  }
+  if steps == 0 { return }
 
   (short, last) = (p.coefficients, p.after(seed, steps - 1))
   stream_is_exact_in_its_bits(p, seed, steps - 1)
   formulas.value_of_congruent_inputs(p.width, short, last, iterate(short, seed, steps - 1))
-  divisibility.wrapping_is_congruent(p.width, value(short, last))
-  divisibility.congruent_in_turn(
-    p.width,
-    p.after(seed, steps),
-    value(short, last),
-    iterate(short, seed, steps),
-  )
 }
 
 proof fn same_low_bits_is_meeting(p: Polynomial, seed: u64, bits: Int, a: Int, b: Int) {
@@ -70,7 +59,6 @@ proof fn same_low_bits_is_meeting(p: Polynomial, seed: u64, bits: Int, a: Int, b
     exact = iterate(p.coefficients, seed, steps)
     stream_is_exact_in_its_bits(p, seed, steps)
     divisibility.congruent_in_fewer_bits(p.width, bits, p.after(seed, steps), exact)
-    divisibility.congruent_wraps_alike(bits, p.after(seed, steps), exact)
   }
 
   divisibility.congruent_wraps_alike(
@@ -98,7 +86,6 @@ proof fn longest_jump_comes_back(p: Polynomial, x: u64) {
   prove every lap: Steps {
     if lap.count >= 1 and p.after(x, lap.count) == x { p.after(x, longest.count) == x }
   } by {
-    same_value_is_meeting(p, x, 0, lap.count)
     streams.coming_back_is_on_cycle(p.width, p.coefficients, x, lap.count)
   }
 }
@@ -110,7 +97,6 @@ proof fn lead_in_ends(p: Polynomial, seed: u64) {
   streams.lead_in_is_short(p.width, p.coefficients, seed)
   same_value_is_meeting(p, seed, last, last + (1 << p.width))
   steps_add_up(p, seed, last, 1 << p.width)
-  longest_jump_comes_back(p, p.after(seed, last))
 }
 
 // The cycle that x is on has length 2 to this power.
@@ -155,8 +141,6 @@ proof fn is_at_when_congruent(p: Polynomial, seed: u64, steps: Int, y: Int) {
   claim (p.after(seed, steps) == wrapped(p.width, y)) == congruent(p.width, exact, y)
 
   stream_is_exact_in_its_bits(p, seed, steps)
-  divisibility.congruent_wraps_alike(p.width, p.after(seed, steps), exact)
-  divisibility.congruent_wraps_alike(p.width, exact, y)
 }
 
 // The route goes from the seed around to x, and on from there to the target.
@@ -168,31 +152,28 @@ proof fn a_full_cycle_joins_any_two(p: Polynomial, x: u64, seed: u64, target: u6
   from = periods.steps_to(p.width, p.coefficients, x, seed)
   to = periods.steps_to(p.width, p.coefficients, x, target)
   longest_jump_comes_back(p, x)
+
+  // The seed is on x's cycle.
   periods.a_full_cycle_misses_nothing(p.width, p.coefficients, x, seed)
+
+  // So is the target.
   periods.a_full_cycle_misses_nothing(p.width, p.coefficients, x, target)
-  is_at_when_congruent(p, x, from, seed)
   is_at_when_congruent(p, x, to, target)
 
   route = Steps { count: lap - from + to }
   steps_add_up(p, seed, 0, route.count)
   steps_add_up(p, x, from, route.count)
   steps_add_up(p, x, lap, to)
-  prove p.after(seed, route.count) == wrapped(p.width, target)
 
-  prove p.after(x, from) == p.after(seed, 0)
   steps_add_up(p, x, from, lap)
   steps_add_up(p, x, lap, from)
-  longest_jump_comes_back(p, p.after(seed, 0))
 }
 
 proof fn one_length_settles_full_period(p: Polynomial, x: u64, length: Int) {
   require p.first_comes_back_after(x, length)
   claim (length == 1 << p.width) == p.every_seed_reaches_every_value()
 
-  lap = Steps { count: length }
-  prove p.after(x, lap.count) == x and p.comes_back(x)
   lap_is_the_fewest_steps(p, x)
-  prove length == 1 << doublings_around(p, x)
   if doublings_around(p, x) == p.width {
     prove every seed: u64 {
       every target: u64 { p.reaches(seed, target) }
@@ -211,14 +192,6 @@ proof fn one_length_settles_full_period(p: Polynomial, x: u64, length: Int) {
 
     prove not p.reaches(x, u64(wrapped(p.width, missed)))
   }
-}
-
-proof fn being_there_is_reaching(p: Polynomial, seed: u64, target: u64, count: Int) {
-  require count >= 0
-  claim if p.after(seed, count) == wrapped(p.width, target) { p.reaches(seed, target) }
-
-  steps = Steps { count }
-  prove p.after(seed, steps.count) == p.after(seed, count)
 }
 
 proof fn a_jump_may_mend_the_next_bit(p: Polynomial, x: u64, goal: u64, matched: Int, steps: Int) {
@@ -242,12 +215,9 @@ proof fn a_jump_may_mend_the_next_bit(p: Polynomial, x: u64, goal: u64, matched:
   same_low_bits_is_meeting(p, x, matched, steps + lap, steps)
   same_low_bits_is_meeting(p, x, bits, steps + lap, steps)
 
-  divisibility.congruent_wraps_alike(matched, next, at)
   divisibility.congruent_wraps_alike(matched, at, goal)
   divisibility.next_bit_has_two_values(matched, next, at, goal)
   divisibility.congruent_wraps_alike(bits, next, at)
-  divisibility.congruent_wraps_alike(bits, at, goal)
-  divisibility.congruent_wraps_alike(bits, next, goal)
 }
 
 proof fn a_stuck_bit_is_never_mended(p: Polynomial, x: u64, goal: u64, matched: Int, steps: Int) {
@@ -276,7 +246,6 @@ proof fn the_first_lap_is_soonest(p: Polynomial, x: u64, goal: u64, steps: Int) 
   require p.comes_back(x), 0 <= steps < 1 << doublings_around(p, x), p.after(x, steps) == goal
   claim p.reaches(x, goal) and p.first_reaches_after(x, goal, steps)
 
-  being_there_is_reaching(p, x, goal, steps)
   prove every fewer in 0..steps { p.after(x, fewer) != goal } by {
     same_value_is_whole_laps_apart(p, x, steps, fewer)
   }
@@ -293,7 +262,6 @@ proof fn only_the_cycle_is_left(p: Polynomial, seed: u64, target: u64, lead_in: 
     if steps.count >= 0 and p.after(seed, steps.count) == goal { p.reaches(entry, goal) }
   } by {
     steps_add_up(p, seed, lead_in, steps.count - lead_in)
-    being_there_is_reaching(p, entry, goal, steps.count - lead_in)
   }
 }
 
@@ -307,8 +275,6 @@ proof fn distances_add_up(p: Polynomial, seed: u64, target: u64, lead_in: Int, r
   claim p.reaches(seed, target) and p.first_reaches_after(seed, target, lead_in + rest)
   claim lead_in + rest < 1 << 64
 
-  steps_add_up(p, seed, lead_in, rest)
-  being_there_is_reaching(p, seed, target, lead_in + rest)
   prove every fewer in lead_in..lead_in + rest { p.after(seed, fewer) != goal } by {
     steps_add_up(p, seed, lead_in, fewer - lead_in)
   }

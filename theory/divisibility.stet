@@ -115,7 +115,6 @@ pub proof fn next_bit_has_two_values(bits: Int, a: Int, b: Int, c: Int) {
 
   unit = 1 << bits
   (i, j) = ((a - b) / unit, (b - c) / unit)
-  divides_exactly(unit, a - b)
   divides_exactly(unit, b - c)
   divides_multiple(2 * unit, i / 2)
   divides_multiple(2 * unit, j / 2)

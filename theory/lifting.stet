@@ -167,6 +167,7 @@ pub proof fn even_slope_draws_together(bits: Int, terms: [Int], x: Int, y: Int) 
   taylor(terms, x, h)
   divisibility.one_bit_is_parity(slope(terms, x), 0)
   divisibility.twos_add_up(bits, h, 1, slope(terms, x), bits + 1)
+
+  // The rest of the difference is a multiple of h * h, which has the extra bit too.
   divisibility.twos_add_up(bits, h, bits, h, bits + 1)
-  divisibility.divides_sum(1 << (bits + 1), 1, h * slope(terms, x), curve(terms, x, h), h * h)
 }

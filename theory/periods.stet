@@ -17,7 +17,6 @@ pub proof fn on_cycle_in_fewer_bits(bits: Int, fewer: Int, terms: [Int], x: Int)
   require is_on_cycle(bits, terms, x), 0 <= fewer <= bits
   claim is_on_cycle(fewer, terms, x)
 
-  streams.meets_in_fewer_bits(bits, fewer, terms, x, 0, 1 << bits)
   streams.coming_back_is_on_cycle(fewer, terms, x, 1 << bits)
 }
 
@@ -45,19 +44,15 @@ proof fn only_whole_laps_come_back(bits: Int, terms: [Int], x: Int, steps: Int) 
   fewer = cycle_doublings(bits - 1, terms, x)
   lap = 1 << fewer
   on_cycle_in_fewer_bits(bits, bits - 1, terms, x)
-  streams.meets_in_fewer_bits(bits, bits - 1, terms, x, 0, steps)
   only_whole_laps_come_back(bits - 1, terms, x, steps)
   if meets(bits, terms, x, 0, lap) { return }
 
   // Two of the shorter laps come back, and one doesn't, so no odd number of them does.
   pairs = steps / lap / 2
-  divisibility.divides_exactly(lap, steps)
-  divisibility.divides_multiple(2 * lap, pairs)
   if steps / lap % 2 == 1 {
     one_lap_comes_back(bits, terms, x)
     streams.meets_after_laps(bits, terms, x, 0, 2 * lap, pairs)
     streams.meets_later(bits, terms, x, 0, pairs * (2 * lap), lap)
-    streams.meets_in_turn(bits, terms, x, 0, steps, lap)
   }
 }
 
@@ -70,17 +65,13 @@ pub proof fn meeting_is_whole_laps_apart(bits: Int, terms: [Int], x: Int, a: Int
 
   (early, gap, lap) = (min(a, b), max(a, b) - min(a, b), 1 << doublings)
   if meets(bits, terms, x, a, b) {
-    streams.meets_in_turn(bits, terms, x, a, a, b)
     streams.meets_from_the_start(bits, terms, x, 1 << bits, early, gap)
     only_whole_laps_come_back(bits, terms, x, gap)
-    divisibility.divides_sum(lap, -1, gap, 0, gap)
   } else if congruent(doublings, a, b) {
     divisibility.congruent_in_turn(doublings, a, a, b)
-    divisibility.divides_exactly(lap, gap)
     one_lap_comes_back(bits, terms, x)
     streams.meets_after_laps(bits, terms, x, 0, lap, gap / lap)
     streams.meets_later(bits, terms, x, 0, gap, early)
-    streams.meets_in_turn(bits, terms, x, early, early, early + gap)
   }
 }
 
@@ -109,7 +100,6 @@ pub proof fn low_bits_settle_the_next(bits: Int, terms: [Int], x: Int, a: Int, b
   claim meets(bits + 1, terms, x, a, b)
 
   on_cycle_in_fewer_bits(bits + 1, bits, terms, x)
-  meeting_is_whole_laps_apart(bits, terms, x, a, b)
   meeting_is_whole_laps_apart(bits + 1, terms, x, a, b)
 }
 
@@ -162,8 +152,6 @@ pub proof fn a_shorter_cycle_misses_one(bits: Int, terms: [Int], x: Int, steps: 
     on_cycle_in_fewer_bits(bits, bits - 1, terms, x)
     a_shorter_cycle_misses_one(bits - 1, terms, x, steps)
   } else {
-    divisibility.congruent_in_turn(bits - 1, reached, missed, x)
     low_bits_settle_the_next(bits - 1, terms, x, steps, 0)
-    divisibility.congruent_in_turn(bits, missed, reached, x)
   }
 }

@@ -17,26 +17,6 @@ pub spec fn meets(bits: Int, terms: [Int], x: Int, a: Int, b: Int) -> Bool {
   a >= 0 and b >= 0 and congruent(bits, iterate(terms, x, a), iterate(terms, x, b))
 }
 
-pub proof fn meets_in_turn(bits: Int, terms: [Int], x: Int, a: Int, b: Int, c: Int) {
-  require meets(bits, terms, x, a, b) or meets(bits, terms, x, b, a)
-  require meets(bits, terms, x, b, c) or meets(bits, terms, x, c, b)
-  claim meets(bits, terms, x, a, c) and meets(bits, terms, x, c, a)
-
-  divisibility.congruent_in_turn(
-    bits,
-    iterate(terms, x, a),
-    iterate(terms, x, b),
-    iterate(terms, x, c),
-  )
-}
-
-pub proof fn meets_in_fewer_bits(bits: Int, fewer: Int, terms: [Int], x: Int, a: Int, b: Int) {
-  require meets(bits, terms, x, a, b), 0 <= fewer <= bits
-  claim meets(fewer, terms, x, a, b)
-
-  divisibility.congruent_in_fewer_bits(bits, fewer, iterate(terms, x, a), iterate(terms, x, b))
-}
-
 pub proof fn meets_later(bits: Int, terms: [Int], x: Int, a: Int, b: Int, steps: Int) {
   require meets(bits, terms, x, a, b), steps >= 0
   claim meets(bits, terms, x, a + steps, b + steps)
@@ -55,7 +35,6 @@ pub proof fn meets_after_laps(bits: Int, terms: [Int], x: Int, a: Int, lap: Int,
   if laps > 0 {
     meets_after_laps(bits, terms, x, a, lap, laps - 1)
     meets_later(bits, terms, x, a, a + lap, (laps - 1) * lap)
-    meets_in_turn(bits, terms, x, a, a + (laps - 1) * lap, a + laps * lap)
   }
 }
 
@@ -67,8 +46,6 @@ pub proof fn meets_from_the_start(bits: Int, terms: [Int], x: Int, lap: Int, a: 
   meets_after_laps(bits, terms, x, 0, lap, a)
   meets_later(bits, terms, x, a, a + gap, a * (lap - 1))
   meets_later(bits, terms, x, 0, a * lap, gap)
-  meets_in_turn(bits, terms, x, 0, a * lap, a * lap + gap)
-  meets_in_turn(bits, terms, x, 0, a * lap + gap, gap)
 }
 
 // A lap keeps the low bits, and maps the next bit's two values to themselves. Three of any such map
@@ -105,7 +82,6 @@ pub proof fn coming_back_is_on_cycle(bits: Int, terms: [Int], x: Int, lap: Int) 
   if bits == 0 { return }
 
   half = 1 << (bits - 1)
-  meets_in_fewer_bits(bits, bits - 1, terms, x, 0, lap)
   coming_back_is_on_cycle(bits - 1, terms, x, lap)
   next_bit_meets(bits - 1, terms, x, 0, half)
   meets_from_the_start(bits, terms, x, lap, half, 2 * half)
