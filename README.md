@@ -112,15 +112,15 @@ The four calls work on any polynomial, reversible or not.
 - **`repeat`** gives the identity for a count of 0, even for a constant. The count doesn't wrap at
   the width. To go backward, repeat the inverse.
 - **`cycle`** gives two numbers. The `lead_in` is the steps before the stream first reaches a value
-  that it will come back to, so it's 0 if the seed comes back. The `length` is the fewest steps after
-  which that value comes back. It's an `i128`, since it can be 2^64.
-- **`has_full_period`** is true if every seed's stream runs through every value. If it's false, check
-  `cycle` for each seed that you use, since their lengths can differ widely.
+  that it will come back to, so it's 0 if the seed comes back. The `length` is the fewest steps
+  after which that value comes back. It's an `i128`, since it can be 2^64.
+- **`has_full_period`** is true if every seed's stream runs through every value. If it's false,
+  check `cycle` for each seed that you use, since their lengths can differ widely.
 - **`distance`** is 0 from a value to itself, and a target in the lead-in counts.
 
 A cycle's length is always a power of two, and a lead-in is less than twice the width. So the calls
-walk only the lead-in, and go around the cycle by jumps of 1, 2, 4… steps. With 66 coefficients in 64
-bits, each takes under a millisecond.
+walk only the lead-in, and go around the cycle by jumps of 1, 2, 4… steps. With 66 coefficients in
+64 bits, each takes under a millisecond.
 
 ## The short form
 A product of k consecutive integers is a multiple of k!. So if k! has t factors of two, then
@@ -147,21 +147,30 @@ and the mathematics behind them is in theory/.
   twice for each coefficient of the longer short form.
 - `inverse` returns a polynomial exactly when `is_reversible` is true, and composing the two in
   either order gives `Polynomial.identity(width)`.
+- `p.repeat(n)` gives, for every input, what n single steps give. It equals n copies composed one at
+  a time, and composing it with the inverse's repeat, in either order, gives the identity.
+- A lead-in, a cycle length and a distance are the counts that single steps would give, and a
+  distance is none exactly when no number of steps reaches the target. A cycle length is a power of
+  two, and a lead-in is less than twice the width.
+- `has_full_period` is true exactly when every seed's stream reaches every value.
 - The printed text is a formula that gives the polynomial's value, when it's worked out and wrapped.
 - A short form keeps to the limits above, on each coefficient and on how many there are. Reducing it
   again leaves it as it is.
 - `Width.of` accepts exactly 1 to 64, and polynomials of different widths are never equal.
 - Every call in the table ends, and none panics, given valid and matching widths and enough memory.
 
-The proofs stop at the definitions that they use: `value` and `wrapped` in theory/, and the reader
-of formulas in theory/notation.stet. They assume the claims of Stet's standard library. They show
-that a call ends, and not how soon. The limits on evaluations count calls of the two functions in
-core/terms.stet that evaluate, so they wouldn't see a search that did its own arithmetic.
+The proofs stop at the definitions that they use: `value` and `wrapped` in theory/, the reader of
+formulas in theory/notation.stet, and `after` in wrappoly.stet, which takes one step at a time. They
+assume the claims of Stet's standard library. They show that a call ends, and not how soon. The
+limits on evaluations count calls of the two functions in core/terms.stet that evaluate, so they
+wouldn't see a search that did its own arithmetic.
 
 **Checked at run time:** that a width is from 1 to 64, and that two polynomials' widths match. Tests
 try each call that should panic.
 
-**Only tested:** that the other calls don't search (they run at every width under a limit on CPU
-time, which could miss a search at a small width), and the layout of the printed text, such as the
-order of its terms. The tests also compare the package with a plain model, on every input at up to
-8 bits and on samples at wider ones. The times above were measured by hand.
+**Only tested:** that the other calls don't search or walk a cycle (they run at every width under a
+limit on CPU time, which could miss a search at a small width), and the layout of the printed text,
+such as the order of its terms. test/timing.stet checks that the four calls on streams each take
+less than a hundredth of a second, in 64 bits and at the highest degree. The tests also compare the
+package with a plain model, on every input at up to 8 bits and on samples at wider ones, and check
+that the example under Streams prints what's shown. The times above were measured by hand.
