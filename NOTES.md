@@ -1,7 +1,11 @@
 # Notes
 
 ## Open questions about the spec
-None.
+- With minus signs, may the lower terms change when a limit is taken off? The ticket only says to
+  take the limit off, but from x² up that alone can change the function, and break rule 7. In 8 bits,
+  `127x^2 + 128x` would print as `-x^2 + 128x`, which is 127 at x = 1, where the polynomial is 255.
+  Rule 7 is kept, so the lower terms make up the difference, and it prints as `-x^2`. Wherever taking
+  the limits off keeps the function, as in all of the ticket's cases, the text is just the ticket's.
 
 ## Rules that must always hold
 1. Reducing my polynomial never changes what it gives for any input.
@@ -14,7 +18,7 @@ None.
 6. Every reversible polynomial has an inverse, and composing the two, in either order, reduces to
    the identity. No other polynomial is given one.
 7. If I work out the printed formula with wrapping arithmetic, I get the polynomial's value for
-   every input.
+   every input. That holds with minus signs too.
 8. In a Map or a Set, two polynomials are the same key exactly when they compare equal.
 9. I never get a polynomial whose width is outside 1 to 64, or an answer that mixes two widths.
 10. A repeat, a lead-in, a cycle length, a verdict on full period and a distance are each just what
@@ -23,6 +27,9 @@ None.
     a hundredth of a second, even in 64 bits and at the highest degree.
 12. A repeated polynomial keeps every rule that the others keep. It compares equal to that many
     copies composed by hand, and repeating the inverse as many times undoes it.
+13. With minus signs, no coefficient that I see is larger in size than half of its limit. One that's
+    exactly half is positive.
+14. Equal polynomials print alike, either way, and printing never fails or panics.
 
 ## Other rules
 - A formula that's already in its short form stays as its author wrote it.
