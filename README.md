@@ -49,6 +49,7 @@ with `stet build demo/main.stet -o tmp/demo`.
 | `p.has_full_period()` | Whether one cycle runs through every value |
 | `p.distance(seed, target)` | The fewest steps from the seed to the target, or none if it never gets there |
 | `p.width`, `p.coefficients`, `p.degree()`, `"{p}"` | Its width and its short form. Zero has no coefficients, and its degree is none. |
+| `p.signed_text()` | The formula with minus signs, as in `x - 1` |
 
 Coefficients, inputs, seeds and targets that are too wide wrap around. Polynomials of different
 widths are never equal, and giving them to any other call panics. So does a width outside 1 to 64,
@@ -59,6 +60,24 @@ are the same key.
 
 The printed form is in mathematical notation, and leaves out the width. To use `2x^2 + 7` in code,
 write `2 * x * x + 7` in arithmetic that wraps at that width, since `^` is usually exclusive or.
+
+## Minus signs
+In 32 bits, x − 1 prints as `x + 4294967295`. For a report or for code, `p.signed_text()` gives a
+formula for the same function with minus signs.
+
+| Width | `"{p}"` | `p.signed_text()` |
+|-|-|-|
+| 32 | `x + 4294967295` | `x - 1` |
+| 8 | `2x^2 + 251x + 253` | `2x^2 - 5x - 3` |
+| 8 | `128x + 129` | `128x - 127` |
+| 8 | `127x^2 + 128x` | `-x^2` |
+
+Each coefficient has a limit, which is given under The short form. In 8 bits that's 256 for the
+constant and for x, 128 for x² and x³, and 32 for x⁴. A coefficient that's more than half of its
+limit has the limit taken off, and one that's exactly half stays positive.
+
+From x² up, taking a limit off can change the function, and then the lower terms change to make up
+for it. In the last row, the 128x² that was taken off is 128x, so the term in x goes.
 
 ## Streams
 A step applies the polynomial once. A seed's stream is the seed, at step 0, then its value, then the
@@ -128,7 +147,7 @@ A product of k consecutive integers is a multiple of k!. So if k! has t factors 
 highest power down, brings the coefficient of x^k below 2^(width − t), and removes it once t reaches
 the width. That leaves at most 10 coefficients in 8 bits, 18 in 16, 34 in 32 and 66 in 64.
 
-Coefficients are never negative, so in 8 bits −x² prints as `127x^2 + 128x`.
+Its coefficients are never negative, so in 8 bits `"{p}"` prints −x² as `127x^2 + 128x`.
 
 No call searches through every value. With 66 coefficients in 64 bits, a product takes a few
 microseconds, a composition about 7, and an inverse about 40.

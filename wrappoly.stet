@@ -12,6 +12,7 @@ must not panic
 import ./core/factorials { max_size }
 import ./core/reversing
 import ./core/short_form { are_samples, interpolate, is_short, reduce }
+import ./core/signed_form
 import ./core/terms { evaluation_count }
 import ./core/words { low_bits, minus_one }
 import ./theory/divisibility { congruent, wrapped }
@@ -55,6 +56,25 @@ pub Polynomial is Shown {
     proof all_terms_are_read(parts, @coefficients)
     if parts.is_empty() { "0" } else { parts.join(" + ") }
   }
+}
+
+// Prints it with minus signs, as in "2x^2 - 5x - 3". No coefficient is larger in size than half of
+// its limit in the short form, and one that's exactly half is positive.
+pub fn Polynomial.signed_text(self) -> Text {
+  var text = ""
+  for power, coefficient in reverse signed_form.from_short(@width, @coefficients) {
+    if coefficient == 0 { continue }
+
+    if not text.is_empty() {
+      text.add(if coefficient < 0 { " - " } else { " + " })
+    } else if coefficient < 0 {
+      text.add("-")
+    }
+
+    text.add(term_text(u64(coefficient.abs()), power))
+  }
+
+  if text.is_empty() { "0" } else { text }
 }
 
 // Builds a polynomial from any number of coefficients, with the constant term first. They wrap

@@ -70,6 +70,57 @@ pub fn value_of_formula(width: Int, formula: Str, x: u64) -> u64 {
   wrapped(width, total)
 }
 
+// The limit on the coefficient of x^k, which is 2^width without the twos of k!.
+pub fn limit(width: Int, k: Int) -> i128 {
+  var left = i128(1) << width
+  for factor in 1..=k {
+    var rest = factor
+    while rest % 2 == 0 and left > 1 {
+      rest /= 2
+      left /= 2
+    }
+  }
+
+  left
+}
+
+// Takes the limit off each coefficient that's more than half of it, and changes no other.
+pub fn limits_taken_off(width: Int, short: [u64]) -> List<i128> {
+  List.filled_by(short.size, k => {
+    n = i128(short[k])
+    if 2 * n > limit(width, k) { n - limit(width, k) } else { n }
+  })
+}
+
+// Lays out coefficients that may be negative, as in "-x^2 + 5x - 1".
+pub fn signed_formula(coefficients: [i128]) -> Text {
+  var terms = List<Text>()
+  for power, n in reverse coefficients {
+    number = if power > 0 and n.abs() == 1 { "{n}".replace("1", "") } else { "{n}" }
+    variable = ["", "x", "x^{power}"][min(power, 2)]
+    if n != 0 { terms.push("{number}{variable}") }
+  }
+
+  if terms.is_empty() { "0" } else { terms.join(" + ").replace("+ -", "- ") }
+}
+
+// Reads such a formula into its coefficients, constant term first.
+pub fn signed_coefficients_in(formula: Str) -> List<i128> {
+  var coefficients = List<i128>()
+  sum = formula.replace(" - ", " + -")
+  for term in sum.split_text(" + ") {
+    (size, power) = read_term(term.trim_prefix("-")) else panic("not a term")
+    coefficients.grow_to(power + 1, 0)
+    coefficients[power] += if term.starts_with("-") { -i128(size) } else { i128(size) }
+  }
+
+  coefficients
+}
+
+pub fn signed_value(width: Int, coefficients: [i128], x: u64) -> u64 {
+  value(width, coefficients.map(n => u64(n.floor_mod(i128(1) << 64))), x)
+}
+
 // Rivest's rule, as he gave it: the coefficient of x is odd, those of x^2, x^4… have an even sum,
 // and so do those of x^3, x^5….
 pub fn random_permutation(seed: u64, size: Size) -> List<u64> {
