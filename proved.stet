@@ -5,7 +5,7 @@ import ./core/factorials
 import ./theory/divisibility { divides, wrapped }
 import ./theory/falling { factorial }
 import ./theory/formulas { value }
-import ./theory/notation { read_formula }
+import ./theory/notation { read_formula, signed_terms_in }
 import ./wrappoly { Polynomial, Width }
 
 pub proof fn equal_exactly_when_they_agree(p: Polynomial, q: Polynomial) {
@@ -64,6 +64,22 @@ pub proof fn coefficients_drop_the_factorials_twos(p: Polynomial, k: Int, twos: 
   prove factorials.falling_power(k).twos <= factorials.falling_power(last).twos
 }
 
+// No coefficient that's printed with minus signs is larger in size than half of that limit.
+pub proof fn signed_coefficients_are_at_most_half(p: Polynomial, at: Int, twos: Int) {
+  spec seen = signed_terms_in(p.signed_text()) else []
+
+  require 0 <= at < seen.size, twos >= 0, divides(1 << twos, factorial(seen[at].power))
+
+  spec limit = 1 << max(p.width - twos, 0)
+  claim -limit < 2 * seen[at].coefficient <= limit
+
+  if seen[at].power <= factorials.max_degree { factorials.no_two_is_missed(seen[at].power, twos) }
+}
+
+pub proof fn equal_polynomials_print_alike(p: Polynomial, q: Polynomial) {
+  claim if p == q { "{p}" == "{q}" and p.signed_text() == q.signed_text() }
+}
+
 // NOTES.md promises that a formula that's already short stays as its author wrote it.
 pub proof fn a_short_formula_is_kept(p: Polynomial) {
   claim Polynomial(p.width, p.coefficients) == p
@@ -94,7 +110,7 @@ pub fn any_polynomial_can_be_used(p: Polynomial, q: Polynomial, x: u64, y: u64) 
   claim never panics
   claim terminates
 
-  _ = (p.evaluate(x), p.degree(), "{p}")
+  _ = (p.evaluate(x), p.degree(), "{p}", p.signed_text())
   _ = (p.plus(q), p.minus(q), p.times(q), p.compose(q))
   _ = (p == q, p.separating_input(q))
   _ = (p.is_reversible(), p.inverse())

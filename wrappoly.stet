@@ -5,20 +5,22 @@
 
 pub module
 
-part proofs/wrappoly, proofs/streams
+part proofs/wrappoly, proofs/minus_signs, proofs/streams
 
 must not panic
 
 import ./core/factorials { max_size }
 import ./core/reversing
 import ./core/short_form { are_samples, interpolate, is_short, reduce }
-import ./core/signed_form
+import ./core/signed_form { is_within_half }
 import ./core/terms { evaluation_count }
 import ./core/words { low_bits, minus_one }
 import ./theory/divisibility { congruent, wrapped }
 import ./theory/formulas { Formula, agree, value }
 import ./theory/lifting { passes_rivest_test }
-import ./theory/notation { is_unbroken, read_formula, read_sum, read_term }
+import ./theory/notation {
+  Term, is_unbroken, read_formula, read_sum, signed_terms_in, term_in, total_at,
+}
 import ./theory/periods { cycle_doublings, next_bit_doubles }
 import ./theory/streams { is_on_cycle, iterate, meets }
 import ./theory/vanishing
@@ -61,19 +63,31 @@ pub Polynomial is Shown {
 // Prints it with minus signs, as in "2x^2 - 5x - 3". No coefficient is larger in size than half of
 // its limit in the short form, and one that's exactly half is positive.
 pub fn Polynomial.signed_text(self) -> Text {
+  claim terminates
+  claim signed_terms_in(result) is some(seen)
+    and (every x: u64 { wrapped(@width, total_at(seen, x)) == @evaluate(x) })
+    and every term in seen { is_within_half(@width, term.power, term.coefficient) }
+
+  signed = signed_form.from_short(@width, @coefficients)
   var text = ""
-  for power, coefficient in reverse signed_form.from_short(@width, @coefficients) {
+  for power, coefficient in reverse signed {
+    // The text so far has the terms that are done.
+    invariant spells(text, nonzero_terms(signed, power))
+
     if coefficient == 0 { continue }
 
+    term = term_text(u64(coefficient.abs()), power)
+    proof one_more_signed_term_is_read(text, term, signed, power)
     if not text.is_empty() {
       text.add(if coefficient < 0 { " - " } else { " + " })
     } else if coefficient < 0 {
       text.add("-")
     }
 
-    text.add(term_text(u64(coefficient.abs()), power))
+    text.add(term)
   }
 
+  proof all_signed_terms_are_read(self, text, signed)
   if text.is_empty() { "0" } else { text }
 }
 

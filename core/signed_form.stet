@@ -4,26 +4,43 @@
 // the function. In 8 bits, 127x^2 + 128x is -x^2, and not -x^2 + 128x. The lower terms have to make
 // up the difference, as they do when a polynomial is reduced.
 
+part proofs/signed_form
+
+import ../theory/divisibility { congruent }
+import ../theory/formulas { agree, value }
 import ./factorials { falling_power, max_degree }
-import ./short_form { reduce }
+import ./short_form { coefficient_bits, reduce }
 import ./terms
 import ./words { Width, low_bits, minus_one }
+
+// Whether n is in the range for the coefficient of x^k.
+pub spec fn is_within_half(width: Width, k: Int, n: Int) -> Bool {
+  k >= 0 and -(1 << coefficient_bits(width, k)) < 2 * n <= 1 << coefficient_bits(width, k)
+}
 
 // Returns the signed form of the function that this short form computes.
 pub fn from_short(width: Width, short: [u64]) -> List<i128> {
   proved require short.size <= max_degree
+  claim agree(width, result, short) and every k, n in result { is_within_half(width, k, n) }
 
   // Reducing leaves each coefficient in a range that starts at 0. Adding an offset beforehand, and
   // taking it off afterward, moves that range down and keeps the function.
   offsets = List.filled_by(short.size, k => offset(width, k))
-  var raised = reduce(width, terms.sum(short, offsets, 1))
+  total = terms.sum(short, offsets, 1)
+  spec unreduced = total
+  var raised = reduce(width, total)
+  spec reduced = raised
   raised.grow_to(short.size, 0)
-  List.filled_by(short.size, k => i128(raised[k]) - offsets[k])
+  proof formulas.high_zeros_add_nothing(raised, reduced)
+  signed = List.filled_by(short.size, k => i128(raised[k]) - offsets[k])
+  proof offsets_cancel(width, signed, raised, unreduced, short, offsets)
+  signed
 }
 
 // How far below zero the coefficient of x^k may go, which is one less than half of its limit.
 fn offset(width: Width, k: Int) -> u64 {
   proved require 0 <= k <= max_degree
+  claim result == ((1 << coefficient_bits(width, k)) - 1) / 2
 
   low_bits(minus_one, max(width - falling_power(k).twos, 0)) / 2
 }

@@ -256,9 +256,7 @@ proof fn samples_give_the_inverse(p: Polynomial, undo: Polynomial, values: [u64]
 }
 
 spec fn is_term(text: [u8], coefficient: Int, power: Int) -> Bool {
-  power >= 0 and is_unbroken(text) and every x: u64 {
-    read_term(text, x) == some(coefficient * Int(x).power(power))
-  }
+  power >= 0 and is_unbroken(text) and term_in(text) == some(Term { coefficient, power })
 }
 
 proof fn terms_are_read_back(coefficient: Int, power: Int) {

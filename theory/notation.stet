@@ -9,15 +9,46 @@ pub spec fn read_sum(terms: [[u8]], x: Int) -> Int? {
   (try read_sum(terms[..terms.size - 1], x)) + (try read_term(last, x))
 }
 
+pub spec fn read_term(text: [u8], x: Int) -> Int? { (try term_in(text)).at(x) }
+
+pub spec data Term { coefficient: Int, power: Int }
+
+pub spec fn Term.at(self, x: Int) -> Int { @coefficient * x.power(max(@power, 0)) }
+
 // A term is a number, or else an x, which may have a number before it and a power after it.
-pub spec fn read_term(term: [u8], x: Int) -> Int? {
-  (before, after) = term.cut('x')
-  exponent = after else return read_number(term)
+pub spec fn term_in(text: [u8]) -> Term? {
+  (before, after) = text.cut('x')
+  exponent = after else return Term { coefficient: try read_number(text), power: 0 }
   coefficient = if before.is_empty() { 1 } else { try read_number(before) }
-  if exponent.is_empty() { return coefficient * x }
+  if exponent.is_empty() { return Term { coefficient, power: 1 } }
   if exponent[0] != '^' { return none }
-  coefficient * x.power(try read_number(exponent[1..]))
+  Term { coefficient, power: try read_number(exponent[1..]) }
 }
+
+// The terms of a formula such as "-x^2 + 5x - 1", from left to right, or none if it isn't one.
+pub spec fn signed_terms_in(text: [u8]) -> List<Term>? {
+  decreases text.size
+
+  space = text.find_last(' ')
+    else return [try if text.first() == '-' { negated(term_in(text[1..])) } else { term_in(text) }]
+
+  if space < 2 or text[space - 2] != ' ' { return none }
+  earlier = try signed_terms_in(text[..space - 2])
+  last = term_in(text[space + 1..])
+  match text[space - 1] {
+    '+' => earlier + [try last]
+    '-' => earlier + [try negated(last)]
+    else => none
+  }
+}
+
+pub spec fn negated(term: Term?) -> Term? {
+  positive = try term
+  Term { coefficient: -positive.coefficient, power: positive.power }
+}
+
+// The exact value of a formula's terms at x.
+pub spec fn total_at(terms: [Term], x: Int) -> Int { terms.sum(term => term.at(x)) }
 
 pub spec fn read_number(digits: [u8]) -> Int? {
   if digits.is_empty() or any c in digits { not '0' <= c <= '9' } { return none }
@@ -53,10 +84,43 @@ pub proof fn joined_terms_are_read_back(terms: [[u8]]) {
   }
 }
 
+pub proof fn first_signed_term_is_read_back(text: [u8], term: Term) {
+  require is_unbroken(text), term_in(text) == some(term)
+  claim signed_terms_in(text) == some([term])
+  claim signed_terms_in("-" + text) == some([Term { ..term, coefficient: -term.coefficient }])
+
+  prove ("-" + text)[1..] == text
+}
+
+pub proof fn next_signed_term_is_read_back(start: [u8], earlier: [Term], text: [u8], term: Term) {
+  require signed_terms_in(start) == some(earlier), is_unbroken(text), term_in(text) == some(term)
+  claim signed_terms_in(start + " + " + text) == some(earlier + [term])
+  claim signed_terms_in(start + " - " + text)
+    == some(earlier + [Term { ..term, coefficient: -term.coefficient }])
+
+  (plus, minus) = (start + " + " + text, start + " - " + text)
+  space = start.size + 2
+  prove plus[space] == ' ' and minus[space] == ' '
+  prove plus.find_last(' ') == some(space) and minus.find_last(' ') == some(space)
+  prove plus[..space - 2] == start and plus[space + 1..] == text
+  prove minus[..space - 2] == start and minus[space + 1..] == text
+}
+
 // The claims about printing are only as good as this reader, so here it is on some examples.
 pub proof fn examples_are_read_as_usual() {
   claim read_formula("2x^10 + x^3 + 5x + x + 17", 2) == some(2048 + 8 + 10 + 2 + 17)
   claim every text in ["", "x^", "x2", "2^x", "xx", "x + ", "x+1", "x - 1"] {
     read_formula(text, 2) is none
+  }
+}
+
+pub proof fn signed_examples_are_read_as_usual() {
+  claim signed_terms_in("-x^10 + 5x - 17") == some([
+    Term { coefficient: -1, power: 10 },
+    Term { coefficient: 5, power: 1 },
+    Term { coefficient: -17, power: 0 },
+  ])
+  claim every text in ["", "-", "- x", "--x", "x-1", "x - ", "x + -1", "x * 2", "x^-1"] {
+    signed_terms_in(text) is none
   }
 }

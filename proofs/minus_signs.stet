@@ -1,0 +1,66 @@
+// The steps from the signed form's coefficients to what a reader finds in its text.
+
+part of wrappoly
+
+// The terms in x^k and above that aren't zero, highest first.
+spec fn nonzero_terms(signed: [Int], k: Int) -> List<Term> {
+  decreases signed.size - k
+  claim every term in result {
+    0 <= term.power < signed.size and term.coefficient == signed[term.power]
+  }
+
+  if not 0 <= k < signed.size { return [] }
+  higher = nonzero_terms(signed, k + 1)
+  if signed[k] == 0 { higher } else { higher + [Term { coefficient: signed[k], power: k }] }
+}
+
+spec fn spells(text: [u8], seen: [Term]) -> Bool {
+  if text.is_empty() { seen.is_empty() } else { signed_terms_in(text) == some(seen) }
+}
+
+proof fn one_more_signed_term_is_read(text: [u8], term: [u8], signed: [Int], k: Int) {
+  require 0 <= k < signed.size, signed[k] != 0, is_term(term, signed[k].abs(), k)
+  require spells(text, nonzero_terms(signed, k + 1))
+
+  spec seen = nonzero_terms(signed, k)
+  claim if text.is_empty() {
+    spells(if signed[k] < 0 { "-" + term } else { term }, seen)
+  } else {
+    spells(if signed[k] < 0 { text + " - " + term } else { text + " + " + term }, seen)
+  }
+
+  unsigned = Term { coefficient: signed[k].abs(), power: k }
+  if text.is_empty() {
+    notation.first_signed_term_is_read_back(term, unsigned)
+  } else {
+    notation.next_signed_term_is_read_back(text, nonzero_terms(signed, k + 1), term, unsigned)
+  }
+}
+
+proof fn nonzero_terms_add_up(signed: [Int], k: Int, x: Int) {
+  require 0 <= k <= signed.size
+  decreases signed.size - k
+  claim total_at(nonzero_terms(signed, k), x) == value(signed, x) - value(signed[..k], x)
+
+  if k < signed.size {
+    nonzero_terms_add_up(signed, k + 1, x)
+    formulas.value_by_last(signed[..k + 1], x)
+  }
+}
+
+proof fn all_signed_terms_are_read(p: Polynomial, text: [u8], signed: [Int]) {
+  require spells(text, nonzero_terms(signed, 0)), agree(p.width, signed, p.coefficients)
+  require every k, n in signed { is_within_half(p.width, k, n) }
+
+  claim signed_terms_in(if text.is_empty() { "0" } else { text }) is some(seen)
+    and (every x: u64 { wrapped(p.width, total_at(seen, x)) == p.evaluate(x) })
+    and every term in seen { is_within_half(p.width, term.power, term.coefficient) }
+
+  agreeing_is_wrapping_alike(p.width, signed, p.coefficients)
+  prove every x: u64 { total_at(nonzero_terms(signed, 0), x) == value(signed, x) } by {
+    nonzero_terms_add_up(signed, 0, x)
+  }
+
+  // Zero has no terms, and is printed as if it had one.
+  notation.first_signed_term_is_read_back("0", Term { coefficient: 0, power: 0 })
+}
