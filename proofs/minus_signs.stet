@@ -31,8 +31,10 @@ proof fn one_more_signed_term_is_read(text: [u8], term: [u8], signed: [Int], k: 
 
   unsigned = Term { coefficient: signed[k].abs(), power: k }
   if text.is_empty() {
+    // The first term's sign has no space after it.
     notation.first_signed_term_is_read_back(term, unsigned)
   } else {
+    // A term has no space in it, so a reader finds it after the last one.
     notation.next_signed_term_is_read_back(text, nonzero_terms(signed, k + 1), term, unsigned)
   }
 }

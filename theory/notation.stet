@@ -88,8 +88,6 @@ pub proof fn first_signed_term_is_read_back(text: [u8], term: Term) {
   require is_unbroken(text), term_in(text) == some(term)
   claim signed_terms_in(text) == some([term])
   claim signed_terms_in("-" + text) == some([Term { ..term, coefficient: -term.coefficient }])
-
-  prove ("-" + text)[1..] == text
 }
 
 pub proof fn next_signed_term_is_read_back(start: [u8], earlier: [Term], text: [u8], term: Term) {
@@ -100,10 +98,7 @@ pub proof fn next_signed_term_is_read_back(start: [u8], earlier: [Term], text: [
 
   (plus, minus) = (start + " + " + text, start + " - " + text)
   space = start.size + 2
-  prove plus[space] == ' ' and minus[space] == ' '
   prove plus.find_last(' ') == some(space) and minus.find_last(' ') == some(space)
-  prove plus[..space - 2] == start and plus[space + 1..] == text
-  prove minus[..space - 2] == start and minus[space + 1..] == text
 }
 
 // The claims about printing are only as good as this reader, so here it is on some examples.

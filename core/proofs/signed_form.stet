@@ -23,11 +23,5 @@ proof fn offsets_cancel(
     formulas.value_of_sum(width, signed, raised, offsets, -1, 0, x)
     divisibility.congruent_in_fewer_bits(64, width, value(total, x), moved)
     divisibility.congruent_in_turn(width, value(raised, x), value(total, x), moved)
-    divisibility.congruent_in_turn(
-      width,
-      value(signed, x),
-      value(raised, x) - value(offsets, x),
-      value(short, x),
-    )
   }
 }
