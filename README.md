@@ -173,12 +173,14 @@ and the mathematics behind them is in theory/.
   two, and a lead-in is less than twice the width.
 - `has_full_period` is true exactly when every seed's stream reaches every value.
 - The printed text is a formula that gives the polynomial's value, when it's worked out and wrapped.
+  So is the text with minus signs. No coefficient in that is larger in size than half of its limit,
+  and one that's exactly half is positive. Equal polynomials print alike, either way.
 - A short form keeps to the limits above, on each coefficient and on how many there are. Reducing it
   again leaves it as it is.
 - `Width.of` accepts exactly 1 to 64, and polynomials of different widths are never equal.
 - Every call in the table ends, and none panics, given valid and matching widths and enough memory.
 
-The proofs stop at the definitions that they use: `value` and `wrapped` in theory/, the reader of
+The proofs stop at the definitions that they use: `value` and `wrapped` in theory/, the readers of
 formulas in theory/notation.stet, and `after` in wrappoly.stet, which takes one step at a time. They
 assume the claims of Stet's standard library. They show that a call ends, and not how soon. The
 limits on evaluations count calls of the two functions in core/terms.stet that evaluate, so they
@@ -189,7 +191,8 @@ try each call that should panic.
 
 **Only tested:** that the other calls don't search or walk a cycle (they run at every width under a
 limit on CPU time, which could miss a search at a small width), and the layout of the printed text,
-such as the order of its terms. test/timing.stet checks that the four calls on streams each take
-less than a hundredth of a second, in 64 bits and at the highest degree. The tests also compare the
+such as the order of its terms. With minus signs, tests check that the lower terms change only where
+the function needs them to. test/timing.stet checks that the four calls on streams each take less
+than a hundredth of a second, in 64 bits and at the highest degree. The tests also compare the
 package with a plain model, on every input at up to 8 bits and on samples at wider ones, and check
 that the example under Streams prints what's shown. The times above were measured by hand.
