@@ -156,7 +156,8 @@ microseconds, a composition about 7, and an inverse about 40.
 These hold for every width, polynomial and input. The claims are in wrappoly.stet and proved.stet,
 and the mathematics behind them is in theory/.
 - A polynomial's value is the exact value of the formula that it was built from, wrapped to the
-  width. No formula for the same function has fewer coefficients than its short form.
+  width. No polynomial for the same function has a lower degree than its short form. One may have
+  fewer terms: in 8 bits, the short form of x¹⁰ has eight.
 - A sum, a difference, a product or a composition has the value that its parts' values give.
 - Two polynomials of one width are equal exactly when they agree on every input. If they aren't,
   `separating_input` returns the smallest input on which they differ.
@@ -172,27 +173,32 @@ and the mathematics behind them is in theory/.
   distance is none exactly when no number of steps reaches the target. A cycle length is a power of
   two, and a lead-in is less than twice the width.
 - `has_full_period` is true exactly when every seed's stream reaches every value.
-- The printed text is a formula that gives the polynomial's value, when it's worked out and wrapped.
-  So is the text with minus signs. No coefficient in that is larger in size than half of its limit,
-  and one that's exactly half is positive. Equal polynomials print alike, either way.
-- A short form keeps to the limits above, on each coefficient and on how many there are. Reducing it
-  again leaves it as it is.
+- Both printed forms give the polynomial's value, when you read `^` as a power and wrap the answer
+  to the width. Equal polynomials print alike, in either form.
+- With minus signs, no coefficient is larger in size than half of its limit, and one that's exactly
+  half is positive.
+- A short form keeps to the limits under The short form, on each coefficient and on how many there
+  are. Reducing it again leaves it as it is.
 - `Width.of` accepts exactly 1 to 64, and polynomials of different widths are never equal.
 - Every call in the table ends, and none panics, given valid and matching widths and enough memory.
 
-The proofs stop at the definitions that they use: `value` and `wrapped` in theory/, the readers of
-formulas in theory/notation.stet, and `after` in wrappoly.stet, which takes one step at a time. They
-assume the claims of Stet's standard library. They show that a call ends, and not how soon. The
-limits on evaluations count calls of the two functions in core/terms.stet that evaluate, so they
-wouldn't see a search that did its own arithmetic.
+The proofs rely on Stet's standard library, and on definitions of what a formula and a stream mean:
+`value` and `wrapped` in theory/, the readers of formulas in theory/notation.stet, and `after` in
+wrappoly.stet. They show that a call ends, and not how soon. The two limits on evaluations count
+only calls of the evaluating functions in core/terms.stet, so they'd miss a search that did its own
+arithmetic.
 
 **Checked at run time:** that a width is from 1 to 64, and that two polynomials' widths match. Tests
 try each call that should panic.
 
-**Only tested:** that the other calls don't search or walk a cycle (they run at every width under a
-limit on CPU time, which could miss a search at a small width), and the layout of the printed text,
-such as the order of its terms. With minus signs, tests check that the lower terms change only where
-the function needs them to. test/timing.stet checks that the four calls on streams each take less
-than a hundredth of a second, in 64 bits and at the highest degree. The tests also compare the
-package with a plain model, on every input at up to 8 bits and on samples at wider ones, and check
-that the example under Streams prints what's shown. The times above were measured by hand.
+**Only tested:**
+- That the arithmetic, `inverse` and the calls on streams don't search every value or walk a cycle.
+  They run at every width under a limit on CPU time, which could miss a search at a small width.
+- That the four calls on streams each take less than a hundredth of a second. test/timing.stet times
+  them on two 64-bit polynomials of the highest degree. The other times above were measured by hand.
+- The layout of both printed forms, such as that each power appears once, highest first.
+- That with minus signs, the lower terms change only where the function needs them to.
+- That the example under Streams prints what's shown.
+
+The tests also compare the package with a plain model, on every input at up to 8 bits and on samples
+at wider ones.
