@@ -30,3 +30,46 @@ README.md or NOTES.md names both of these, so neither is counted as a bug.
    `x^3 - x` is 6 at x = 2. Pasted into Python it runs and gives 3, since `^` is exclusive or.
    Mathematical notation was settled for the ordinary form, and README.md warns of `^` there. But
    the ticket and README.md both offer `signed_text` for use in code. Is that warning enough?
+
+## 2027-01-09, at 90354aa
+No bug found. This review looked where the one above didn't.
+
+### What I tried
+The callers were separate projects that added the package as README.md says.
+- **Long streams with known answers.** 2,000 polynomials over all 64 widths, each made of one line
+  on the even inputs and another on the odd ones, and disguised by a random permutation. A Python
+  model works out their cycles, repeats, inverses and distances from the lines. 659 had a cycle
+  longer than 2^32, and 108 of those had a lead-in too. Of their targets, 503 were over 2^24 steps
+  away and 156 were out of reach. Each was also combined with a `from_signed` polynomial of up to
+  140 coefficients, such as the least and greatest Int, which was printed both ways. All agreed.
+- **Other builds.** Those cases gave the same answers in a development, a plain, a `--min` and a
+  release build, in Wasm, and in a plain and a release build for JavaScript. In both releases, bad
+  widths panic in every constructor, and mixed widths in all five calls, even with the answer unused.
+- **Life in another program.** 400 tasks that shared one generator each got the right distance. A
+  caller can prove its own claim about `inverse`. JSON and bytes refuse a Polynomial when the program
+  is checked, so a bad one can't be read in. `stet prove deps` and the package's `stet release` pass.
+
+### For the owner to decide
+Neither gives a wrong answer or a panic, so neither is counted as a bug. The two above still stand.
+1. **A program with `must not panic` or `must terminate` can't be released if it calls `distance`.**
+   README.md says that every call is proved to end and not to panic, so a user would expect this to
+   ship. It builds, and rightly prints 2:
+
+   ```stet
+   must not panic
+
+   import local/wrappoly { Polynomial }
+
+   fn main() { Console.print("{Polynomial(8, [7, 3, 16]).distance(0, 44) else 0}") }
+   ```
+
+   But `stet release` refuses it, even with `--thorough` or after `stet prove deps`: "`distance` may
+   panic", at wrappoly.stet:412. With `must terminate`, it can't prove that the loop at line 404
+   ends, and says that the package's author needs to fix it. The other three calls on streams, the
+   arithmetic, `inverse` and printing all pass under both lines, and `must only panic explicitly`
+   accepts `distance`. I'd have this mended, or else named in README.md.
+2. **Built as JavaScript, `repeat` can miss rule 11's hundredth of a second.** In 64 bits, I repeated
+   `x^65 + 3x^3 + x + 1` 2^64 − 1 times, in a `stet release --js` build on node 22. Over five runs,
+   the first call took 26 to 30 ms, and the next four 10 to 15 ms each. Native code took about 1 ms.
+   test/timing.stet still passes as JavaScript, at 7 ms for the best of 20, and in Wasm at 1.4 ms.
+   Neither NOTES.md nor README.md says which builds its times are for. I'd say native code and Wasm.
