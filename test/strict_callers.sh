@@ -19,14 +19,12 @@ both="$no_panic
 $ends"
 status=0
 
-# Takes the `must` lines, the rest of a program, the last line that it should print, and its
-# arguments.
+# Takes the `must` lines, the rest of a program, what it should print, and its arguments.
 check() {
   printf '%s\n\nimport local/wrappoly { Polynomial }\n\n%s\n' "$1" "$2" > src/main.stet
   expected=$3
   shift 3
-  stet release > log 2>&1 && out/main "$@" > log 2>&1 && [ "$(tail -n 1 log)" = "$expected" ] &&
-    return
+  stet release > log 2>&1 && out/main "$@" > log 2>&1 && [ "$(cat log)" = "$expected" ] && return
 
   echo "This program should be released, and print $expected:"
   cat src/main.stet log
@@ -48,5 +46,28 @@ check "$both" 'fn main() {
   farthest = Polynomial(64, [1, 1]).distance(1, 0) else 0
   Console.print("{far} {farthest}")
 }' '1234567890123456789 18446744073709551615'
+
+every_call=$(sed '1,/^import /d' "$package/test/strict/every_call.stet")
+
+# Takes the `must` lines, and that program with some or all of its calls.
+check_calls() {
+  check "$1" "$2" "$(printf '%s\n' "$2" | sed -n 's|.*// => ||p')" 8 7,3,16 2 256 300
+}
+
+for lines in "$no_panic" "$ends" "$both"; do check_calls "$lines" "$every_call"; done
+
+# What a release proves depends on what else the program calls, so each call is made alone too.
+for line in $(printf '%s\n' "$every_call" | sed -n '\|// => |='); do
+  check_calls "$both" "$(printf '%s\n' "$every_call" | sed "$line!{\|// => |d;}")"
+done
+
+# A call that's added to the package has to be added there too. `new` is written `Polynomial(…)`.
+public_name='s/^(pub|export) (inline )?fn ([A-Za-z]+\.)?([a-z0-9_]+).*/\4/p'
+for name in $(sed -nE "$public_name" "$package/wrappoly.stet"); do
+  case "$every_call .new(" in
+    *".$name("*) ;;
+    *) echo "test/strict/every_call.stet doesn't call $name." && status=1 ;;
+  esac
+done
 
 exit $status
