@@ -30,6 +30,8 @@
 13. With minus signs, no coefficient that I see is larger in size than half of its limit. One that's
     exactly half is positive.
 14. Equal polynomials print alike, either way, and printing never fails or panics.
+15. If my program must not panic, must terminate, or both, no call of this package keeps me from
+    releasing it, given valid and matching widths. That takes no option or step beyond `stet add`.
 
 ## Other rules
 - A formula that's already in its short form stays as its author wrote it.

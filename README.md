@@ -53,7 +53,8 @@ with `stet build demo/main.stet -o tmp/demo`.
 
 Coefficients, inputs, seeds and targets that are too wide wrap around. Polynomials of different
 widths are never equal, and giving them to any other call panics. So does a width outside 1 to 64,
-so check one that comes from outside with `wrappoly.Width.of(n)`.
+so check one that comes from outside with `wrappoly.Width.of(n)`. Given valid and matching widths, a
+program that says `must not panic`, `must terminate` or both can make any call and be released.
 
 A polynomial can be the key of a Map or a Set, where all the formulas for one function at one width
 are the same key.
@@ -192,6 +193,9 @@ arithmetic.
 try each call that should panic.
 
 **Only tested:**
+- That a program with `must not panic` or `must terminate` can be released, since its release makes
+  its own proof of those. test/strict_callers.sh adds the package to another project, and releases
+  programs that make every call, together and one at a time, on any inputs.
 - That the arithmetic, `inverse` and the calls on streams don't search every value or walk a cycle.
   They run at every width under a limit on CPU time, which could miss a search at a small width.
 - That the four calls on streams each take less than a hundredth of a second. test/timing.stet times

@@ -464,16 +464,23 @@ fn Jumps.comes_back(self, x: u64) -> Bool {
 // Returns the distance to the goal from a start that's on a cycle. It matches the goal one bit at a
 // time, from the lowest.
 fn Jumps.distance_around(self, start: u64, goal: u64) -> u64? {
-  proved require @step.comes_back(start) and goal < 1 << @step.width
-  claim (result is not none) == @step.reaches(start, goal)
-  claim if result is some(count) {
+  // This can't be a `proved require`. With one, a program that says `must not panic` or
+  // `must terminate` can't be released if it calls `distance`.
+  spec is_valid = @step.comes_back(start) and goal < 1 << @step.width
+
+  claim if is_valid { (result is not none) == @step.reaches(start, goal) }
+  claim if is_valid and result is some(count) {
     @step.first_reaches_after(start, goal, count) and count < 1 << doublings_around(@step, start)
   }
 
   var at = start, steps: u64 = 0, doublings = 0
   for matched in 0..@step.width {
-    invariant at == @step.after(start, steps) and wrapped(matched, at) == wrapped(matched, goal)
-    invariant doublings == cycle_doublings(matched, @step.coefficients, start)
+    invariant if is_valid {
+      at == @step.after(start, steps)
+        and wrapped(matched, at) == wrapped(matched, goal)
+        and doublings == cycle_doublings(matched, @step.coefficients, start)
+    }
+
     invariant steps < 1 << doublings
 
     // The matched bits come back every 2^doublings steps, so only that jump leaves them alone.
@@ -481,7 +488,10 @@ fn Jumps.distance_around(self, start: u64, goal: u64) -> u64? {
     bits = matched + 1
     next = @ahead(doublings, at)
     is_wrong = low_bits(at, bits) != low_bits(goal, bits)
-    proof a_jump_may_mend_the_next_bit(@step, start, goal, matched, steps)
+    proof if is_valid {
+      a_jump_may_mend_the_next_bit(@step, start, goal, matched, steps)
+    }
+
     if low_bits(next, bits) != low_bits(at, bits) {
       if is_wrong {
         at = next
@@ -490,12 +500,15 @@ fn Jumps.distance_around(self, start: u64, goal: u64) -> u64? {
 
       doublings += 1
     } else if is_wrong {
-      proof a_stuck_bit_is_never_mended(@step, start, goal, matched, steps)
+      proof if is_valid {
+        a_stuck_bit_is_never_mended(@step, start, goal, matched, steps)
+      }
+
       return none
     }
   }
 
-  proof the_first_lap_is_soonest(@step, start, goal, steps)
+  proof if is_valid { the_first_lap_is_soonest(@step, start, goal, steps) }
   steps
 }
 
