@@ -47,7 +47,7 @@ check "$both" 'fn main() {
   Console.print("{far} {farthest}")
 }' '1234567890123456789 18446744073709551615'
 
-every_call=$(sed '1,/^import /d' "$package/test/strict/every_call.stet")
+every_call=$(sed '1,/^import /d' "$package/tests/every_call.stet")
 
 # Takes the `must` lines, and that program with some or all of its calls.
 check_calls() {
@@ -66,7 +66,7 @@ public_name='s/^(pub|export) (inline )?fn ([A-Za-z]+\.)?([a-z0-9_]+).*/\4/p'
 for name in $(sed -nE "$public_name" "$package/wrappoly.stet"); do
   case "$every_call .new(" in
     *".$name("*) ;;
-    *) echo "test/strict/every_call.stet doesn't call $name." && status=1 ;;
+    *) echo "tests/every_call.stet doesn't call $name." && status=1 ;;
   esac
 done
 
