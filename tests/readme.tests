@@ -1,0 +1,26 @@
+// What README.md tells a user to do, and what it promises.
+import wrappoly { Polynomial }
+
+const readme: [u8] = embed "../README.md"
+const source: [u8] = embed "readme.tests"
+
+fn section(title: Str) -> Text {
+  readme.utf8_lossy().split_text("\n## ").first_where(part => part.starts_with(title))
+    else panic("README.md has no such section")
+}
+
+fn cubic(x: u32) -> u32 { x *% x *% x -% x }
+
+test "README.md writes out a formula with minus signs as code" {
+  text = source.utf8_lossy()
+  code = try text.lines().first_where(line => line.starts_with("fn cubic"))
+  minus_signs = section("Minus signs")
+  expect minus_signs.contains("mathematical notation")
+  expect minus_signs.contains("`x^3 - x`") and minus_signs.contains("```stet\n{code}\n```")
+}
+
+test "that code computes the formula" (x: u32) {
+  p = Polynomial.from_signed(32, [0, -1, 0, 1])
+  expect p.signed_text() == "x^3 - x"
+  expect cubic(2) == 6 and u64(cubic(x)) == p.evaluate(x)
+}
