@@ -24,3 +24,15 @@ test "that code computes the formula" (x: u32) {
   expect p.signed_text() == "x^3 - x"
   expect cubic(2) == 6 and u64(cubic(x)) == p.evaluate(x)
 }
+
+fn paragraphs(page: [u8]) -> List<Text> {
+  page.utf8_lossy().split_text("\n\n").map(paragraph => paragraph.replace("\n", " "))
+}
+
+test "wherever README.md speaks of the user's code, it warns of what ^ means there" {
+  for paragraph in paragraphs(readme) {
+    if paragraph.replace("native code", "").contains(" code") {
+      expect paragraph.contains("exclusive or")
+    }
+  }
+}
