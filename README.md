@@ -59,12 +59,13 @@ program that says `must not panic`, `must terminate` or both can make any call a
 A polynomial can be the key of a Map or a Set, where all the formulas for one function at one width
 are the same key.
 
-The printed form is in mathematical notation, and leaves out the width. To use `2x^2 + 7` in code,
-write `2 * x * x + 7` in arithmetic that wraps at that width, since `^` is usually exclusive or.
+Both printed forms, `"{p}"` and `p.signed_text()`, are in mathematical notation, and leave out the
+width. Neither can be pasted into code, where `^` is usually exclusive or. For `2x^2 + 7`, write
+`2 * x * x + 7` in arithmetic that wraps at that width.
 
 ## Minus signs
-In 32 bits, x − 1 prints as `x + 4294967295`. For a report or for code, `p.signed_text()` gives a
-formula for the same function with minus signs.
+In 32 bits, x − 1 prints as `x + 4294967295`. For a reader, `p.signed_text()` gives a formula for
+the same function with minus signs.
 
 | Width | `"{p}"` | `p.signed_text()` |
 |-|-|-|
@@ -79,6 +80,14 @@ limit has the limit taken off, and one that's exactly half stays positive.
 
 From x² up, taking a limit off can change the function, and then the lower terms change to make up
 for it. In the last row, the 128x² that was taken off is 128x, so the term in x goes.
+
+Like the ordinary form, this is mathematical notation, so don't paste it into code. In 32 bits,
+`x^3 - x` is 6 at x = 2, but where `^` is exclusive or, that text runs and gives 3. Write out each
+product, in arithmetic that wraps at the width. In Stet, that's:
+
+```stet
+fn cubic(x: u32) -> u32 { x *% x *% x -% x }
+```
 
 ## Streams
 A step applies the polynomial once. A seed's stream is the seed, at step 0, then its value, then the
@@ -202,7 +211,8 @@ try each call that should panic.
   them on two 64-bit polynomials of the highest degree. The other times above were measured by hand.
 - The layout of both printed forms, such as that each power appears once, highest first.
 - That with minus signs, the lower terms change only where the function needs them to.
-- That the example under Streams prints what's shown.
+- That the example under Streams prints what's shown, and the one under Minus signs computes its
+  formula.
 
 The tests also compare the package with a plain model, on every input at up to 8 bits and on samples
 at wider ones.

@@ -38,7 +38,8 @@ pub type Polynomial {
 
 pub Polynomial is Equal
 
-// Prints the short form, highest power first, as in "2x^2 + x + 7".
+// Prints the short form, highest power first, as in "2x^2 + x + 7". That's mathematical notation,
+// so it can't be pasted into code.
 pub Polynomial is Shown {
   fn text(self) -> Text {
     claim terminates
@@ -61,7 +62,8 @@ pub Polynomial is Shown {
 }
 
 // Prints it with minus signs, as in "2x^2 - 5x - 3". No coefficient is larger in size than half of
-// its limit in the short form, and one that's exactly half is positive.
+// its limit in the short form, and one that's exactly half is positive. This is mathematical
+// notation too, so it can't be pasted into code.
 pub fn Polynomial.signed_text(self) -> Text {
   claim terminates
   claim signed_terms_in(result) is some(seen)
