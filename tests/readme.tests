@@ -2,6 +2,7 @@
 import wrappoly { Polynomial }
 
 const readme: [u8] = embed "../README.md"
+const notes: [u8] = embed "../NOTES.md"
 const source: [u8] = embed "readme.tests"
 
 fn section(title: Str) -> Text {
@@ -35,4 +36,10 @@ test "wherever README.md speaks of the user's code, it warns of what ^ means the
       expect paragraph.contains("exclusive or")
     }
   }
+}
+
+test "the hundredth of a second is promised for native code and Wasm" {
+  expect notes.utf8_lossy().contains("In native code and Wasm, each answers")
+  expect section("Streams").contains("In native code and Wasm, each")
+  expect section("Streams").contains("JavaScript")
 }
