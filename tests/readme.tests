@@ -43,3 +43,15 @@ test "the hundredth of a second is promised for native code and Wasm" {
   expect section("Streams").contains("In native code and Wasm, each")
   expect section("Streams").contains("JavaScript")
 }
+
+test "wherever a time is given, so is its build" {
+  page = each(readme, notes)
+  for paragraph in paragraphs(page) {
+    // Each item of a list stands alone.
+    for item in paragraph.split_text(" - ") {
+      if ["a second", "millisecond", "microsecond", " ms"].any(unit => item.contains(unit)) {
+        expect ["native code", "Wasm", "JavaScript"].any(build => item.contains(build))
+      }
+    }
+  }
+}
