@@ -23,8 +23,9 @@
 9. I never get a polynomial whose width is outside 1 to 64, or an answer that mixes two widths.
 10. A repeat, a lead-in, a cycle length, a verdict on full period and a distance are each just what
     I'd find by taking one step at a time and counting, for any polynomial, reversible or not.
-11. None of those fails or panics, and I never wait for the stream to be walked. Each answers within
-    a hundredth of a second, even in 64 bits and at the highest degree.
+11. None of those fails or panics, and in no build do I wait for a cycle to be walked.
+    In native code and Wasm, each answers within a hundredth of a second, even in 64 bits and at
+    the highest degree.
 12. A repeated polynomial keeps every rule that the others keep. It compares equal to that many
     copies composed by hand, and repeating the inverse as many times undoes it.
 13. With minus signs, no coefficient that I see is larger in size than half of its limit. One that's

@@ -147,9 +147,12 @@ The four calls work on any polynomial, reversible or not.
   check `cycle` for each seed that you use, since their lengths can differ widely.
 - **`distance`** is 0 from a value to itself, and a target in the lead-in counts.
 
-A cycle's length is always a power of two, and a lead-in is less than twice the width. So the calls
-walk only the lead-in, and go around the cycle by jumps of 1, 2, 4… steps. With 66 coefficients in
-64 bits, each takes under a millisecond.
+A cycle's length is always a power of two, and a lead-in is less than twice the width. So in every
+build, the calls walk only the lead-in, and go around the cycle by jumps of 1, 2, 4… steps.
+
+In native code and Wasm, each answers within a hundredth of a second. With 66 coefficients in 64
+bits, the slowest is `repeat`, which takes about a millisecond in a native release. JavaScript has
+no such promise. There, expect that repeat to take 20 to 35 ms the first time, and 5 to 15 ms after.
 
 ## The short form
 A product of k consecutive integers is a multiple of k!. So if k! has t factors of two, then
@@ -159,8 +162,9 @@ the width. That leaves at most 10 coefficients in 8 bits, 18 in 16, 34 in 32 and
 
 Its coefficients are never negative, so in 8 bits `"{p}"` prints −x² as `127x^2 + 128x`.
 
-No call searches through every value. With 66 coefficients in 64 bits, a product takes a few
-microseconds, a composition about 7, and an inverse about 40.
+No call searches through every value. In a release as native code, with 66 coefficients in 64 bits,
+a product takes a few microseconds, a composition about 7, and an inverse about 40. In JavaScript,
+expect 5 to 15 times as long, and more for the first calls.
 
 ## What's proved
 These hold for every width, polynomial and input. The claims are in wrappoly.stet and proved.stet,
@@ -207,8 +211,10 @@ try each call that should panic.
   programs that make every call, together and one at a time, on any inputs.
 - That the arithmetic, `inverse` and the calls on streams don't search every value or walk a cycle.
   They run at every width under a limit on CPU time, which could miss a search at a small width.
-- That the four calls on streams each take less than a hundredth of a second. test/timing.stet times
-  them on two 64-bit polynomials of the highest degree. The other times above were measured by hand.
+- That the four calls on streams each take less than a hundredth of a second in native code and
+  Wasm, and less than a tenth in JavaScript. test/timing.stet takes the best of 20 calls, on two
+  64-bit polynomials of the highest degree. First calls and the other times above were measured by
+  hand, with node 22 for Wasm and JavaScript.
 - The layout of both printed forms, such as that each power appears once, highest first.
 - That with minus signs, the lower terms change only where the function needs them to.
 - That the example under Streams prints what's shown, and the one under Minus signs computes its
