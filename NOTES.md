@@ -1,12 +1,5 @@
 # Notes
 
-## Open questions about the spec
-- With minus signs, may the lower terms change when a limit is taken off? The ticket only says to
-  take the limit off, but from x² up that alone can change the function, and break rule 7. In 8 bits,
-  `127x^2 + 128x` would print as `-x^2 + 128x`, which is 127 at x = 1, where the polynomial is 255.
-  Rule 7 is kept, so the lower terms make up the difference, and it prints as `-x^2`. Wherever taking
-  the limits off keeps the function, as in all of the ticket's cases, the text is just the ticket's.
-
 ## Rules that must always hold
 1. Reducing my polynomial never changes what it gives for any input.
 2. A sum, a difference, a product or a composition gives, for every input, what I'd get by working
@@ -33,6 +26,8 @@
 14. Equal polynomials print alike, either way, and printing never fails or panics.
 15. If my program must not panic, must terminate, or both, no call of this package keeps me from
     releasing it, given valid and matching widths. That takes no option or step beyond `stet add`.
+16. With minus signs, the lower terms change where the function needs them to, even if the text gets
+    longer. The right value comes first.
 
 ## Other rules
 - A formula that's already in its short form stays as its author wrote it.

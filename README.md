@@ -79,7 +79,8 @@ constant and for x, 128 for x² and x³, and 32 for x⁴. A coefficient that's m
 limit has the limit taken off, and one that's exactly half stays positive.
 
 From x² up, taking a limit off can change the function, and then the lower terms change to make up
-for it. In the last row, the 128x² that was taken off is 128x, so the term in x goes.
+for it. In the last row, the 128x² that was taken off is 128x, so the term in x goes. The right
+value comes first, even if the text gets longer: in 8 bits, `31x^4` is `-x^4 + 64x^3 + 32x^2 - 64x`.
 
 Like the ordinary form, this is mathematical notation, so don't paste it into code. In 32 bits,
 `x^3 - x` is 6 at x = 2, but where `^` is exclusive or, that text runs and gives 3. Write out each

@@ -40,6 +40,10 @@ test "the lower terms make up for a limit that's taken off" {
   expect both_ways(8, [0, 0, 0, 127]) == ("127x^3", "-x^3 + 128x")
 }
 
+test "the lower terms change even if the text gets longer" {
+  expect both_ways(8, [0, 0, 0, 0, 31]) == ("31x^4", "-x^4 + 64x^3 + 32x^2 - 64x")
+}
+
 test "equal polynomials print alike" {
   expect Polynomial(8, [0, 0, 255]).signed_text() == Polynomial(8, [0, 128, 127]).signed_text()
 }
