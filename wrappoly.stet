@@ -528,6 +528,7 @@ fn reduced(width: Width, take coefficients: List<u64>) -> Polynomial {
 fn term_text(coefficient: u64, power: Size) -> Text {
   claim is_term(result, coefficient, power)
 
+  // Each of the layouts below is read back as this term.
   proof terms_are_read_back(coefficient, power)
   if power == 0 { return "{coefficient}" }
   variable = if power == 1 { "x" } else { "x^{power}" }

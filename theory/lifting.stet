@@ -166,6 +166,8 @@ pub proof fn even_slope_draws_together(bits: Int, terms: [Int], x: Int, y: Int) 
   h = y - x
   taylor(terms, x, h)
   divisibility.one_bit_is_parity(slope(terms, x), 0)
+
+  // The slope is even, so its product with h has the extra bit.
   divisibility.twos_add_up(bits, h, 1, slope(terms, x), bits + 1)
 
   // The rest of the difference is a multiple of h * h, which has the extra bit too.
