@@ -161,7 +161,8 @@ A product of k consecutive integers is a multiple of k!. So if k! has t factors 
 highest power down, brings the coefficient of x^k below 2^(width − t), and removes it once t reaches
 the width. That leaves at most 10 coefficients in 8 bits, 18 in 16, 34 in 32 and 66 in 64.
 
-Its coefficients are never negative, so in 8 bits `"{p}"` prints −x² as `127x^2 + 128x`.
+Its coefficients are never negative, so in 8 bits `"{p}"` prints −x² as `127x^2 + 128x`. A formula
+that's already in its short form stays as you wrote it.
 
 No call searches through every value. In a release as native code, with 66 coefficients in 64 bits,
 a product takes a few microseconds, a composition about 7, and an inverse about 40. In JavaScript,

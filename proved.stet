@@ -80,7 +80,7 @@ pub proof fn equal_polynomials_print_alike(p: Polynomial, q: Polynomial) {
   claim if p == q { "{p}" == "{q}" and p.signed_text() == q.signed_text() }
 }
 
-// NOTES.md promises that a formula that's already short stays as its author wrote it.
+// README.md promises that a formula that's already short stays as its author wrote it.
 pub proof fn a_short_formula_is_kept(p: Polynomial) {
   claim Polynomial(p.width, p.coefficients) == p
 
