@@ -12,12 +12,15 @@ test cycle {
   32, [0, 1, 2], 4096  => (0, 128)
   32, [0, 1, 2], 1     => (0, 2147483648)
   8, [1, 0, 1], 1      => (4, 2)
+  8, [0, 0, 1], 3      => (6, 1)
+  8, [0, 1, 1], 1      => (1, 64)
   64, [0, 1, 1], 1     => (1, 4611686018427387904)
   64, [1, 2], 0        => (64, 1)
   8, [5], 0            => (1, 1)
   8, [5], 261          => (0, 1)  // The seed wraps around to 5.
   64, [], 0            => (0, 1)
   1, [1, 1], 0         => (0, 2)
+  1, [1], 2            => (1, 1)  // The seed wraps around to 0.
 }
 
 test "a cycle through all 64-bit values can be printed and compared" {

@@ -25,6 +25,12 @@ test distance {
   8, [1, 0, 1], 257, 261           => 2
   8, [1, 0, 1], 1, 90              => 5
   8, [1, 0, 1], 90, 5              => none
+  8, [0, 0, 1], 3, 161             => 3
+  8, [0, 0, 1], 3, 1               => 6  // The target is where the lead-in ends.
+  8, [0, 0, 1], 9, 3               => none
+  8, [0, 1, 1], 1, 254             => 64  // The last value before the stream repeats
+  1, [1], 0, 1                     => 1
+  1, [1], 1, 0                     => none
   64, [0, 1, 1], 1, 42             => 3
   64, [0, 1, 1], 2, 1              => none
 }

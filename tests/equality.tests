@@ -7,6 +7,11 @@ test "128x^2 and 128x agree in 8 bits, and not in 9" {
   expect Polynomial(9, [0, 0, 128]).separating_input(Polynomial(9, [0, 128])) == 2
 }
 
+test "64x^2 + 192x is zero at 0 and 1 in 8 bits, and not at 2" {
+  (p, zero) = (Polynomial(8, [0, 192, 64]), Polynomial(8, []))
+  expect p != zero and p.separating_input(zero) == 2
+}
+
 fn check_against_every_input(width: Narrow, left: [u64], right: [u64]) {
   first = model.inputs(width)
     .first_where(x => model.value(width, left, x) != model.value(width, right, x))

@@ -44,6 +44,19 @@ test "the lower terms change even if the text gets longer" {
   expect both_ways(8, [0, 0, 0, 0, 31]) == ("31x^4", "-x^4 + 64x^3 + 32x^2 - 64x")
 }
 
+test "x^10 in 8 bits, whose short form has eight terms" {
+  expect both_ways(8, [0, 0, 0, 0, 0, 0, 0, 0, 0, 0, 1])
+    == (
+      "x^9 + 10x^7 + 3x^6 + 17x^5 + 6x^4 + 4x^3 + 120x^2 + 96x",
+      "x^9 - 6x^7 + 3x^6 - 15x^5 + 6x^4 - 12x^3 - 8x^2 + 32x",
+    )
+}
+
+test "an inverse is easier to read with minus signs" {
+  undo = try Polynomial(8, [0, 1, 16]).inverse()
+  expect "{undo}" == "112x^2 + 129x" and undo.signed_text() == "-16x^2 + x"
+}
+
 test "equal polynomials print alike" {
   expect Polynomial(8, [0, 0, 255]).signed_text() == Polynomial(8, [0, 128, 127]).signed_text()
 }

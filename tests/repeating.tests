@@ -30,6 +30,12 @@ test "a 64-bit generator jumps ahead" {
   expect quadratic.repeat(1_000_000_000_000_000_000).evaluate(0) == 9036655511045668864
 }
 
+test "squaring again and again leaves only the lowest bit" {
+  settled = Polynomial(8, [0, 0, 1]).repeat(largest)
+  expect "{settled}" == "x^8 + 12x^6 + 16x^5 + 4x^4 + 48x^3 + 112x^2 + 64x"
+  for x in model.inputs(8) { expect settled.evaluate(x) == x % 2 }
+}
+
 test "one step short of a whole cycle is the inverse" {
   p = Polynomial(8, [7, 3, 16])
   expect p.inverse() == p.repeat(127)
