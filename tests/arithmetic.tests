@@ -1,5 +1,6 @@
 import wrappoly { Polynomial, Width }
 import ./model { Narrow }
+import ./samples { overlong }
 
 test "(x + 1)(x - 1) is x^2 - 1" {
   x = Polynomial.identity(16)
@@ -39,14 +40,14 @@ test "arithmetic is right for every input" (width: Narrow, left: [u64], right: [
 }
 
 test "arithmetic is right for long polynomials" (width: Width, seed: u64, m: u8, n: u8) {
-  left = model.random_words(seed, m)
-  right = model.random_words(seed +% 1, n)
-  check_at(width, left, right, model.random_words(seed +% 2, 4))
+  left = samples.random_words(seed, m)
+  right = samples.random_words(seed +% 1, n)
+  check_at(width, left, right, samples.random_words(seed +% 2, 4))
 }
 
 test "different routes to one function reach one form" (width: Width, seed: u64) {
-  p = Polynomial(width, model.random_words(seed, 70))
-  q = Polynomial(width, model.random_words(seed +% 1, 70))
+  p = Polynomial(width, samples.random_words(seed, overlong))
+  q = Polynomial(width, samples.random_words(seed +% 1, overlong))
   expect p.plus(q).times(p.minus(q)) == p.times(p).minus(q.times(q))
   expect p.minus(p) == Polynomial(width, [])
 }

@@ -1,5 +1,6 @@
 import wrappoly { Polynomial, Width }
 import ./model { Narrow }
+import ./samples { overlong }
 
 test "the argument is applied first" {
   square = Polynomial(32, [0, 0, 1])
@@ -30,17 +31,17 @@ test "a composition is right for every input" (width: Narrow, outer: [u64], inne
 // Their sizes fall on both sides of the point where the composition's degree stops growing.
 test "compositions are right at every width" (seed: u64) {
   for width in 1..=64 {
-    for (m, n) in [(2, 2), (4, 5), (9, 9), (6, 14), (70, 2), (70, 70)] {
-      outer = model.random_words(seed, m)
-      inner = model.random_words(seed +% 1, n)
-      check_at(width, outer, inner, model.random_words(seed +% 2, 2))
+    for (m, n) in [(2, 2), (4, 5), (9, 9), (6, 14), (overlong, 2), (overlong, overlong)] {
+      outer = samples.random_words(seed, m)
+      inner = samples.random_words(seed +% 1, n)
+      check_at(width, outer, inner, samples.random_words(seed +% 2, 2))
     }
   }
 }
 
 test "composing gives the form that multiplying out does" (width: Width, seed: u64, size: u8) {
-  outer = model.random_words(seed, size % 16)
-  inner = Polynomial(width, model.random_words(seed +% 1, size / 16))
+  outer = samples.random_words(seed, size % 16)
+  inner = Polynomial(width, samples.random_words(seed +% 1, size / 16))
   var expanded = Polynomial(width, [])
   for coefficient in reverse outer {
     expanded = expanded.times(inner).plus(Polynomial.constant(width, coefficient))

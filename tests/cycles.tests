@@ -1,5 +1,6 @@
 import wrappoly { Cycle, Polynomial, Width }
 import ./model { Narrow }
+import ./samples { mmix, overlong }
 
 fn cycle(width: Width, coefficients: [u64], seed: u64) -> (Int, i128) {
   found = Polynomial(width, coefficients).cycle(seed)
@@ -24,7 +25,7 @@ test cycle {
 }
 
 test "a cycle through all 64-bit values can be printed and compared" {
-  found = Polynomial(64, [1442695040888963407, 6364136223846793005]).cycle(0)
+  found = Polynomial(64, mmix).cycle(0)
   expect found == Cycle { lead_in: 0, length: 18446744073709551616 }
   expect "{found.length}" == "18446744073709551616"
   expect found.length > Polynomial(64, [2, 1]).cycle(0).length
@@ -39,8 +40,7 @@ test "a cycle is what walking finds" (width: Narrow, coefficients: [u64], seed: 
 }
 
 test "every function of up to 3 bits has the right cycle from every seed" {
-  (width, size) = each((1, 2), (2, 4), (3, 4))
-  for coefficients in model.all_lists(width, size) {
+  for (width, coefficients) in samples.small_formulas() {
     for seed in model.inputs(width) {
       expect cycle(width, coefficients, seed) == model.cycle(width, coefficients, seed)
     }
@@ -48,21 +48,21 @@ test "every function of up to 3 bits has the right cycle from every seed" {
 }
 
 test "long cycles are what walking finds" (seed: u64, extra: u8) {
-  coefficients = model.random_permutation(seed, 2 + extra % 20)
+  coefficients = samples.random_permutation(seed, 2 + extra % 20)
   expect cycle(12, coefficients, seed) == model.cycle(12, coefficients, seed)
 }
 
 // Such a stream only settles one more bit in every two steps.
 test "the longest lead-ins are what walking finds, at every width" {
   width = each(1..65)
-  for seed in model.random_words(1, 4) {
+  for seed in samples.random_words(1, 4) {
     expect cycle(width, [1, 2, 0, 1], seed) == model.cycle(width, [1, 2, 0, 1], seed)
   }
 }
 
 // No walk can check these. A power of two is the fewest steps if half of it isn't enough.
 test "a cycle agrees with repeat at any width" (width: Width, seed: u64, size: u8) {
-  p = Polynomial(width, model.random_words(seed, size % 70))
+  p = Polynomial(width, samples.random_words(seed, size % overlong))
   found = p.cycle(seed)
   (half, lead_in) = (u64(found.length / 2), u64(found.lead_in))
   halfway = p.repeat(half)
@@ -82,28 +82,27 @@ fn has_full_period(width: Width, coefficients: [u64]) -> Bool {
 }
 
 test has_full_period {
-  8, [7, 3, 16]                                  => false
-  64, [1442695040888963407, 6364136223846793005] => true
-  64, [1, 3, 2]                                  => true
-  64, [0, 1, 1]                                  => false
-  1, [1, 3, 0, 2]                                => true
-  2, [1, 3, 0, 2]                                => true
-  3, [1, 3, 0, 2]                                => false
-  64, [1, 3, 0, 2]                               => false
-  1, [1, 3]                                      => true
-  2, [1, 3]                                      => false
-  1, [1]                                         => false  // 0 leads to 1, but never comes back.
+  8, [7, 3, 16]    => false
+  64, mmix         => true
+  64, [1, 3, 2]    => true
+  64, [0, 1, 1]    => false
+  1, [1, 3, 0, 2]  => true
+  2, [1, 3, 0, 2]  => true
+  3, [1, 3, 0, 2]  => false
+  64, [1, 3, 0, 2] => false
+  1, [1, 3]        => true
+  2, [1, 3]        => false
+  1, [1]           => false  // 0 leads to 1, but never comes back.
 }
 
 test "the verdict on full period is right for every function of up to 3 bits" {
-  (width, size) = each((1, 2), (2, 4), (3, 4))
-  for coefficients in model.all_lists(width, size) {
+  for (width, coefficients) in samples.small_formulas() {
     expect has_full_period(width, coefficients) == model.has_full_period(width, coefficients)
   }
 }
 
 // Larin's theorem says that three bits settle it for all wider ones.
 test "the verdict on full period is right at any width" (width: Width, seed: u64, extra: u8) {
-  coefficients = model.random_permutation(seed, 2 + extra % 70)
+  coefficients = samples.random_permutation(seed, 2 + extra % overlong)
   expect has_full_period(width, coefficients) == model.has_full_period(min(width, 3), coefficients)
 }

@@ -1,5 +1,6 @@
 import wrappoly { Polynomial, Width }
 import ./model { Narrow }
+import ./samples { overlong }
 
 test "128x^2 and 128x agree in 8 bits, and not in 9" {
   expect Polynomial(8, [0, 0, 128]) == Polynomial(8, [0, 128])
@@ -24,7 +25,7 @@ test "the separating input is the first that differs" (width: Narrow, left: [u64
 }
 
 test "every pair of cubics in 2 bits" {
-  cubics = model.all_lists(2, 4)
+  cubics = samples.all_lists(2, 4)
   for left in cubics {
     for right in cubics { check_against_every_input(2, left, right) }
   }
@@ -33,9 +34,9 @@ test "every pair of cubics in 2 bits" {
 // Random polynomials nearly always differ at 0. Adding x(x - 1)…(x - k + 1) hides the difference
 // until k, where it's k!.
 test "a difference is found however late it first shows" (width: Width, seed: u64) {
-  p = Polynomial(width, model.random_words(seed, 70))
+  p = Polynomial(width, samples.random_words(seed, overlong))
   var falling = Polynomial.constant(width, 1), factorial: u64 = 1
-  for k in 0..70 {
+  for k in 0..overlong {
     q = p.plus(falling)
     if model.wrapped(width, factorial) == 0 {
       expect p == q and p.separating_input(q) is none

@@ -1,6 +1,7 @@
 // An optimizer keys a Map or a Set by polynomial, and expects one entry for each function.
 import wrappoly { Polynomial, Width }
 import ./model
+import ./samples { overlong }
 
 test "two formulas of one function are one key" {
   var cheapest = Map<Polynomial, Text>()
@@ -20,12 +21,10 @@ test "the same coefficients at each width are a key of their own" {
 
 test "a Map has one entry for each function of up to 3 bits" {
   var outputs = Map<Polynomial, List<u64>>(), functions = Set<List<u64>>()
-  for (width, size) in [(1, 8), (2, 6), (3, 4)] {
-    for coefficients in model.all_lists(width, size) {
-      wanted = model.outputs(width, coefficients)
-      functions.add(wanted)
-      expect outputs.get_or_insert(Polynomial(width, coefficients), wanted) == wanted
-    }
+  for (width, coefficients) in samples.small_formulas() {
+    wanted = model.outputs(width, coefficients)
+    functions.add(wanted)
+    expect outputs.get_or_insert(Polynomial(width, coefficients), wanted) == wanted
   }
 
   expect outputs.size == functions.size
@@ -36,7 +35,7 @@ test "a key is found whichever call made it" (seed: u64) {
   var known = Set<Polynomial>()
   for width in 1..=64 {
     for k in 0..4 {
-      known.add(Polynomial(width, [u64(k)] + model.random_words(seed, 70)))
+      known.add(Polynomial(width, [u64(k)] + samples.random_words(seed, overlong)))
     }
   }
 
@@ -52,7 +51,7 @@ test "a key is found whichever call made it" (seed: u64) {
 }
 
 fn routes_to(p: Polynomial, seed: u64) -> List<Polynomial> {
-  other = Polynomial(p.width, model.random_words(seed +% 1, 70))
+  other = Polynomial(p.width, samples.random_words(seed +% 1, overlong))
   scramble = Polynomial(p.width, [seed, 3, 2])
   unscramble = scramble.inverse() else panic("3x + 2x^2 is reversible")
   [

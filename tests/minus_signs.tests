@@ -1,5 +1,6 @@
 import wrappoly { Polynomial, Width }
 import ./model { Narrow }
+import ./samples { longest_short_form, overlong }
 
 fn both_ways(width: Width, coefficients: [u64]) -> (Text, Text) {
   p = Polynomial(width, coefficients)
@@ -81,8 +82,7 @@ fn check_at(width: Width, coefficients: [u64], inputs: [u64]) {
 }
 
 test "every function of up to 3 bits" {
-  width = each(1, 2, 3)
-  for coefficients in model.all_lists(width, 4) {
+  for (width, coefficients) in samples.small_formulas() {
     check_at(width, coefficients, model.inputs(width))
   }
 }
@@ -91,19 +91,19 @@ test "it computes the function for every input" (width: Narrow, coefficients: [u
   check_at(width, coefficients, model.inputs(width))
 }
 
-// No short form has more than 66 coefficients, so the first 66 inputs settle all the others.
+// As many inputs as a short form has coefficients are enough to settle all the others.
 test "it computes the function up to the highest degree" (width: Width, seed: u64) {
-  inputs = List.filled_by(66, x => u64(x))
-  size = each(3, 70)
-  check_at(width, model.random_words(seed, size), inputs)
+  inputs = List.filled_by(longest_short_form, x => u64(x))
+  size = each(3, overlong)
+  check_at(width, samples.random_words(seed, size), inputs)
 }
 
 // Random words are hardly ever at the ends of a range, or next to zero.
 test "a formula that keeps within half of each limit prints as it was written" {
   width = each(1..65)
   for seed in 0..20 {
-    picks = model.random_words(u64(seed), 66)
-    written = List.filled_by(66, k => {
+    picks = samples.random_words(u64(seed), longest_short_form)
+    written = List.filled_by(longest_short_form, k => {
       half = model.limit(width, k) / 2
       choices: List<i128> = [0, 1, -1, half, 1 - half]
       n = choices[Int(picks[k] % 5)]

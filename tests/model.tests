@@ -1,5 +1,4 @@
 // A slow, plain account of polynomials on wrapping integers. It calls nothing in the package.
-import random
 
 // Narrow enough that a test can try every input.
 pub type Narrow = Int where 1 <= it <= 8
@@ -21,18 +20,6 @@ pub fn inputs(width: Narrow) -> List<u64> { List.filled_by(1 << width, x => u64(
 
 pub fn outputs(width: Narrow, coefficients: [u64]) -> List<u64> {
   inputs(width).map(x => value(width, coefficients, x))
-}
-
-// Every list of this size whose items are below 2^width.
-pub fn all_lists(width: Narrow, size: Int) -> List<List<u64>> {
-  if size == 0 { return [[]] }
-  all_lists(width, size - 1).flat_map(list => inputs(width).map(item => list + [item]))
-}
-
-// Generated lists tend to be short and to hold small numbers. These use all 64 bits.
-pub fn random_words(seed: u64, count: Size) -> List<u64> {
-  var rng = random.new(seed)
-  List.filled_by(count, _ => rng.next())
 }
 
 pub fn visits_every_value(width: Narrow, coefficients: [u64]) -> Bool {
@@ -119,20 +106,6 @@ pub fn signed_coefficients_in(formula: Str) -> List<i128> {
 
 pub fn signed_value(width: Int, coefficients: [i128], x: u64) -> u64 {
   value(width, coefficients.map(n => u64(n.floor_mod(i128(1) << 64))), x)
-}
-
-// Rivest's rule, as he gave it: the coefficient of x is odd, those of x^2, x^4… have an even sum,
-// and so do those of x^3, x^5….
-pub fn random_permutation(seed: u64, size: Size) -> List<u64> {
-  var coefficients = random_words(seed, size)
-  coefficients[1] |= 1
-  for k in 2..min(size, 4) {
-    var total: u64 = 0
-    for at in k..size by 2 { total +%= coefficients[at] }
-    coefficients[k] ^= total & 1
-  }
-
-  coefficients
 }
 
 // Where the seed's stream is after this many steps, taken one at a time.

@@ -1,5 +1,6 @@
 import wrappoly { Polynomial, Width }
 import ./model { Narrow }
+import ./samples
 
 fn reduced(width: Width, coefficients: [u64]) -> List<u64> {
   Polynomial(width, coefficients).coefficients
@@ -39,33 +40,33 @@ test "reducing keeps every value" (width: Narrow, coefficients: [u64]) {
 }
 
 test "reducing a long polynomial keeps its values" (width: Width, seed: u64, size: u8, x: u64) {
-  coefficients = model.random_words(seed, size)
+  coefficients = samples.random_words(seed, size)
   p = Polynomial(width, coefficients)
   expect p.evaluate(x) == model.value(width, coefficients, x)
   expect p.evaluate(seed) == model.value(width, coefficients, seed)
   expect reduced(width, p.coefficients) == p.coefficients
 }
 
-// The counts of polynomial functions modulo 2, 4 and 8 are Kempner's.
+// The counts of polynomial functions modulo 2, 4 and 8 are Kempner's. Reaching them shows that
+// the small formulas leave no function out.
 test "there's one short form for each function" {
-  (width, size, function_count) = each((1, 8, 4), (2, 6, 64), (3, 4, 1024))
   var forms = Map<List<u64>, Polynomial>()
-  for coefficients in model.all_lists(width, size) {
+  for (width, coefficients) in samples.small_formulas() {
     p = Polynomial(width, coefficients)
     expect forms.get_or_insert(model.outputs(width, coefficients), p) == p
   }
 
-  expect forms.size == function_count
+  expect [1, 2, 3].map(width => forms.count((_, p) => p.width == width)) == [4, 64, 1024]
 }
 
 test "no degree reaches the first n whose factorial wraps to zero" {
   (width, n) = each((1, 2), (3, 4), (4, 6), (8, 10), (16, 18), (32, 34), (63, 64), (64, 66))
   expect Polynomial(width, List.filled(n - 1, u64(0)) + [1]).degree() == n - 1
-  expect Polynomial(width, model.random_words(1, 200)).coefficients.size <= n
+  expect Polynomial(width, samples.random_words(1, 200)).coefficients.size <= n
 }
 
 test "a polynomial of degree 100,000" {
-  coefficients = model.random_words(1, 100_001)
+  coefficients = samples.random_words(1, 100_001)
   p = Polynomial(64, coefficients)
-  for x in model.random_words(2, 4) { expect p.evaluate(x) == model.value(64, coefficients, x) }
+  for x in samples.random_words(2, 4) { expect p.evaluate(x) == model.value(64, coefficients, x) }
 }

@@ -1,5 +1,6 @@
 import wrappoly { Polynomial, Width }
 import ./model { Narrow }
+import ./samples { mmix, overlong }
 
 const largest = u64.max_value()
 
@@ -22,7 +23,7 @@ test repeated {
 }
 
 test "a 64-bit generator jumps ahead" {
-  line = Polynomial(64, [1442695040888963407, 6364136223846793005])
+  line = Polynomial(64, mmix)
   expect "{line.repeat(1_000_000_000_000_000_000)}"
     == "13677411653523603457x + 15250928447782125568"
 
@@ -40,7 +41,7 @@ test "one step short of a whole cycle is the inverse" {
   p = Polynomial(8, [7, 3, 16])
   expect p.inverse() == p.repeat(127)
 
-  line = Polynomial(64, [1442695040888963407, 6364136223846793005])
+  line = Polynomial(64, mmix)
   expect line.inverse() == line.repeat(largest)
 }
 
@@ -55,7 +56,7 @@ test "a repeat is right for every input" (width: Narrow, coefficients: [u64], co
 }
 
 test "a repeat equals the copies composed by hand" (width: Width, seed: u64, size: u8) {
-  coefficients = model.random_words(seed, size % 70)
+  coefficients = samples.random_words(seed, size % overlong)
   p = Polynomial(width, coefficients)
   var by_hand = Polynomial.identity(width)
   for count in 0..10 {
@@ -66,8 +67,8 @@ test "a repeat equals the copies composed by hand" (width: Width, seed: u64, siz
 }
 
 test "repeating the inverse undoes a repeat" (width: Width, seed: u64, extra: u8) {
-  p = Polynomial(width, model.random_permutation(seed, 2 + extra % 70))
-  count = model.random_words(seed, 1)[0]
+  p = Polynomial(width, samples.random_permutation(seed, 2 + extra % overlong))
+  count = samples.random_words(seed, 1)[0]
   (ahead, back) = (p.repeat(count), (try p.inverse()).repeat(count))
   expect back.compose(ahead) == Polynomial.identity(width) and ahead.inverse() == back
 }

@@ -1,5 +1,6 @@
 import wrappoly { Polynomial, Width }
 import ./model { Narrow }
+import ./samples
 
 fn is_reversible(width: Width, coefficients: [u64]) -> Bool {
   Polynomial(width, coefficients).is_reversible()
@@ -24,8 +25,7 @@ test "the decision matches trying every value" (width: Narrow, coefficients: [u6
 }
 
 test "the decision is right for every function of up to 3 bits" {
-  (width, size) = each((1, 6), (2, 5), (3, 4))
-  for coefficients in model.all_lists(width, size) {
+  for (width, coefficients) in samples.small_formulas() {
     expect is_reversible(width, coefficients) == model.visits_every_value(width, coefficients)
   }
 }
@@ -57,15 +57,15 @@ test "an inverse undoes every input" (width: Narrow, coefficients: [u64]) {
 }
 
 test "every reversible function of up to 3 bits has its inverse" {
-  (width, size) = each((1, 6), (2, 5), (3, 4))
-  for coefficients in model.all_lists(width, size) {
+  for (width, coefficients) in samples.small_formulas() {
     check_against_every_input(width, coefficients)
   }
 }
 
 test "a polynomial and its inverse compose to the identity at every width" (seed: u64, extra: u8) {
+  size = 2 + extra % 80  // From a line to one that's well past the longest short form
   for width in 1..=64 {
-    coefficients = model.random_permutation(seed, 2 + extra % 80)
+    coefficients = samples.random_permutation(seed, size)
     p = Polynomial(width, coefficients)
     q = try p.inverse()
     expect p.compose(q) == Polynomial.identity(width) and q.compose(p) == Polynomial.identity(width)

@@ -1,5 +1,6 @@
 import wrappoly { Polynomial, Width }
 import ./model { Narrow }
+import ./samples { longest_short_form, overlong }
 
 fn printed(width: Width, coefficients: [Int]) -> Text {
   "{Polynomial.from_signed(width, coefficients)}"
@@ -19,7 +20,7 @@ test printed {
 }
 
 test "powers of two digits, up to the highest" {
-  power = each(10..66)
+  power = each(10..longest_short_form)
   zeros = List.filled(power, 0)
   expect printed(64, zeros + [1]) == "x^{power}"
   if power < 64 {
@@ -41,14 +42,14 @@ test "the text computes the function for every input" (width: Narrow, coefficien
 
 test "the text computes the function at every width and the highest degree" (seed: u64) {
   for width in 1..=64 {
-    check_at(width, model.random_words(seed, 70), model.random_words(seed +% 1, 3))
+    check_at(width, samples.random_words(seed, overlong), samples.random_words(seed +% 1, 3))
   }
 }
 
 // Text such as "0x^2 + 7 + 1x" would compute the right function too. Coefficients of 0 and 1 are
 // the ones that print differently, and random words are hardly ever those.
 test "the text has the terms that aren't zero, highest first" (width: Width, seed: u64) {
-  p = Polynomial(width, model.random_words(seed, 66).map(word => word % 3))
+  p = Polynomial(width, samples.random_words(seed, longest_short_form).map(word => word % 3))
   var terms = List<(u64, Int)>()
   for power, coefficient in reverse p.coefficients {
     if coefficient != 0 { terms.push((coefficient, power)) }

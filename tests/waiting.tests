@@ -2,14 +2,15 @@
 import tasks
 import wrappoly { Polynomial }
 import ./model
+import ./samples { overlong }
 
 // A search can't stop early on a reversible polynomial, on two that are equal, or on one whose only
 // collisions are half the range apart. The calls at one width take a few milliseconds in all.
 test "no call tries every value, at any width" {
   width = each(1..65)
-  size = each(2, 70)
+  size = each(2, overlong)
   tasks.isolated(limits: tasks.Limits { cpu: :total(100ms) }, () => {
-    p = Polynomial(width, model.random_permutation(1, size))
+    p = Polynomial(width, samples.random_permutation(1, size))
     q = p.inverse() else panic("it's reversible")
     expect p.is_reversible()
     expect p.compose(q).separating_input(Polynomial.identity(width)) is none
