@@ -201,7 +201,7 @@ and the mathematics behind them is in theory/.
 The proofs rely on Stet's standard library, and on definitions of what a formula and a stream mean:
 `value` and `wrapped` in theory/, the readers of formulas in theory/notation.stet, and `after` in
 wrappoly.stet. They show that a call ends, and not how soon. The two limits on evaluations count
-only calls of the evaluating functions in core/terms.stet, so they'd miss a search that did its own
+only calls of the evaluating functions in core/arithmetic.stet, so they'd miss a search that did its own
 arithmetic.
 
 **Checked at run time:** that a width is from 1 to 64, and that two polynomials' widths match. Tests

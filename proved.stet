@@ -73,7 +73,9 @@ pub proof fn signed_coefficients_are_at_most_half(p: Polynomial, at: Int, twos: 
   spec limit = 1 << max(p.width - twos, 0)
   claim -limit < 2 * seen[at].coefficient <= limit
 
-  if seen[at].power <= factorials.max_degree { factorials.no_two_is_missed(seen[at].power, twos) }
+  if seen[at].power <= factorials.max_falling_degree {
+    factorials.no_two_is_missed(seen[at].power, twos)
+  }
 }
 
 pub proof fn equal_polynomials_print_alike(p: Polynomial, q: Polynomial) {

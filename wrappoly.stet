@@ -9,11 +9,11 @@ part proofs/wrappoly, proofs/minus_signs, proofs/streams
 
 must not panic
 
+import ./core/arithmetic { evaluation_count }
 import ./core/factorials { max_size }
 import ./core/reversing
-import ./core/short_form { are_samples, interpolate, is_short, reduce }
+import ./core/short_form { are_samples, interpolate, is_short, max_coefficient_count, reduce }
 import ./core/signed_form { is_within_half }
-import ./core/terms { evaluation_count }
 import ./core/words { low_bits, minus_one }
 import ./theory/divisibility { congruent, wrapped }
 import ./theory/formulas { Formula, agree, value }
@@ -34,7 +34,7 @@ pub type Polynomial {
   // The short form, in which item k multiplies x^k. It's empty for the zero polynomial.
   pub readonly coefficients: List<u64>,
 }
-  claim is_short(@width, @coefficients) and @coefficients.size <= factorials.max_degree
+  claim is_short(@width, @coefficients) and @coefficients.size <= max_coefficient_count
 
 pub Polynomial is Equal
 
@@ -134,7 +134,7 @@ pub fn Polynomial.evaluate(self, x: u64) -> u64 {
   claim terminates
   claim result == wrapped(@width, value(@coefficients, x))
 
-  total = terms.evaluate(@coefficients, x)
+  total = arithmetic.evaluate(@coefficients, x)
   proof divisibility.wraps_alike_in_fewer_bits(@width, total, value(@coefficients, x))
   low_bits(total, @width)
 }
@@ -156,7 +156,7 @@ pub fn Polynomial.plus(self, other: Polynomial) -> Polynomial {
     result.evaluate(x) == wrapped(@width, @evaluate(x) + other.evaluate(x))
   }
 
-  total = terms.sum(@coefficients, other.coefficients, 1)
+  total = arithmetic.sum(@coefficients, other.coefficients, 1)
   proof operands_may_wrap_everywhere(@width, @coefficients, other.coefficients, total)
   reduced(@width, total)
 }
@@ -170,7 +170,7 @@ pub fn Polynomial.minus(self, other: Polynomial) -> Polynomial {
     result.evaluate(x) == wrapped(@width, @evaluate(x) - other.evaluate(x))
   }
 
-  total = terms.sum(@coefficients, other.coefficients, minus_one)
+  total = arithmetic.sum(@coefficients, other.coefficients, minus_one)
   proof operands_may_wrap_everywhere(@width, @coefficients, other.coefficients, total)
   reduced(@width, total)
 }
@@ -184,7 +184,7 @@ pub fn Polynomial.times(self, other: Polynomial) -> Polynomial {
     result.evaluate(x) == wrapped(@width, @evaluate(x) * other.evaluate(x))
   }
 
-  total = terms.product(@coefficients, other.coefficients)
+  total = arithmetic.product(@coefficients, other.coefficients)
   proof operands_may_wrap_everywhere(@width, @coefficients, other.coefficients, total)
   reduced(@width, total)
 }

@@ -8,11 +8,11 @@ part proofs/factorials
 import ../theory/divisibility { congruent, divides }
 import ../theory/falling { factorial, falling }
 import ../theory/formulas { value }
-import ./terms
+import ./arithmetic
 import ./words { Width, max_width, odd_inverse }
 
 // 66! is the first factorial that's a multiple of 2^64, so no width needs a higher falling power.
-pub const max_degree = 66
+pub const max_falling_degree = 66
 
 pub type FallingPower {
   // Its coefficients modulo 2^64. The last is 1.
@@ -38,10 +38,10 @@ pub spec fn FallingPower.is_right(self) -> Bool {
 const falling_powers: List<FallingPower> = all_falling_powers()
 
 pub fn falling_power(degree: Int) -> read FallingPower {
-  require 0 <= degree <= max_degree
+  require 0 <= degree <= max_falling_degree
   claim result.terms.size == degree + 1 and result.is_right()
   claim if degree >= 2 { result.twos >= 1 }
-  claim if degree == max_degree { result.twos >= max_width }
+  claim if degree == max_falling_degree { result.twos >= max_width }
 
   proof row_is_right(degree)
   falling_powers[degree]
@@ -50,7 +50,7 @@ pub fn falling_power(degree: Int) -> read FallingPower {
 // Returns the first n whose factorial is a multiple of 2^width. A short form has at most n
 // coefficients, and a polynomial's values at the first n inputs settle all its others.
 pub fn max_size(width: Width) -> Size {
-  claim result <= max_degree and congruent(width, factorial(result), 0)
+  claim result <= max_falling_degree and congruent(width, factorial(result), 0)
   claim every k in 0..result { falling_power(k).twos < width }
 
   proof twos_never_fall()
@@ -62,11 +62,11 @@ pub fn max_size(width: Width) -> Size {
 fn all_falling_powers() -> List<FallingPower> {
   var powers = List<FallingPower>()
   var power = FallingPower { terms: [1], twos: 0, odd_part_inverse: 1 }
-  for degree in 1..max_degree + 1 {
+  for degree in 1..max_falling_degree + 1 {
     powers.push(power)
     twos = u64(degree).trailing_zeros()
     power = FallingPower {
-      terms: terms.product(power.terms, [u64.wrap(1 - degree), 1]),
+      terms: arithmetic.product(power.terms, [u64.wrap(1 - degree), 1]),
       twos: power.twos + twos,
       odd_part_inverse: power.odd_part_inverse *% odd_inverse(u64(degree) >> twos),
     }

@@ -5,7 +5,7 @@ part proofs/reversing
 import ../theory/divisibility { congruent }
 import ../theory/formulas { value }
 import ../theory/lifting { passes_rivest_test, slope }
-import ./terms { evaluate, evaluation_count, value_and_slope }
+import ./arithmetic { evaluate, evaluation_count, value_and_slope }
 import ./words { Width, odd_inverse }
 
 // Whether a short form visits every value once. This is Rivest's test: the lowest bit of the output

@@ -9,15 +9,19 @@ import ../theory/divisibility { congruent, wrapped }
 import ../theory/falling as products { factorial, falling }
 import ../theory/formulas { Formula, agree, coefficient, value }
 import ../theory/vanishing { agree_below }
-import ./factorials { FallingPower, falling_power, max_degree, max_size }
-import ./terms { add_multiple, evaluate, has_added_values }
+import ./arithmetic { add_multiple, evaluate, has_added_values }
+import ./factorials { FallingPower, falling_power, max_falling_degree, max_size }
 import ./words { Width, low_bits }
+
+// The most that a short form has at any width. Its degree is below that of the last falling power,
+// so it's at most 65.
+pub const max_coefficient_count = max_falling_degree
 
 // How many bits the coefficient of x^k has.
 pub spec fn coefficient_bits(width: Width, k: Int) -> Int {
   require k >= 0
 
-  max(width - falling_power(min(k, max_degree)).twos, 0)
+  max(width - falling_power(min(k, max_falling_degree)).twos, 0)
 }
 
 pub spec fn is_short(width: Width, terms: [u64]) -> Bool {
@@ -36,7 +40,7 @@ pub fn reduce(width: Width, take terms: List<u64>) -> List<u64> {
     invariant agree(width, terms, old terms)
     invariant every k in at..terms.size { terms[k] < 1 << coefficient_bits(width, k) }
 
-    degree = min(at, max_degree)
+    degree = min(at, max_falling_degree)
     power = falling_power(degree)
     excess = terms[at] - low_bits(terms[at], max(width - power.twos, 0))
     if excess == 0 { continue }

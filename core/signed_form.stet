@@ -8,9 +8,9 @@ part proofs/signed_form
 
 import ../theory/divisibility { congruent }
 import ../theory/formulas { agree, value }
-import ./factorials { falling_power, max_degree }
-import ./short_form { coefficient_bits, reduce }
-import ./terms
+import ./arithmetic
+import ./factorials { falling_power, max_falling_degree }
+import ./short_form { coefficient_bits, max_coefficient_count, reduce }
 import ./words { Width, low_bits, minus_one }
 
 // Whether n is in the range for the coefficient of x^k.
@@ -20,13 +20,13 @@ pub spec fn is_within_half(width: Width, k: Int, n: Int) -> Bool {
 
 // Returns the signed form of the function that this short form computes.
 pub fn from_short(width: Width, short: [u64]) -> List<i128> {
-  proved require short.size <= max_degree
+  proved require short.size <= max_coefficient_count
   claim agree(width, result, short) and every k, n in result { is_within_half(width, k, n) }
 
   // Reducing leaves each coefficient in a range that starts at 0. Adding an offset beforehand, and
   // taking it off afterward, moves that range down and keeps the function.
   offsets = List.filled_by(short.size, k => offset(width, k))
-  total = terms.sum(short, offsets, 1)
+  total = arithmetic.sum(short, offsets, 1)
   spec unreduced = total
   var raised = reduce(width, total)
   spec reduced = raised
@@ -39,7 +39,7 @@ pub fn from_short(width: Width, short: [u64]) -> List<i128> {
 
 // How far below zero the coefficient of x^k may go, which is one less than half of its limit.
 fn offset(width: Width, k: Int) -> u64 {
-  proved require 0 <= k <= max_degree
+  proved require 0 <= k <= max_falling_degree
   claim result == ((1 << coefficient_bits(width, k)) - 1) / 2
 
   low_bits(minus_one, max(width - falling_power(k).twos, 0)) / 2

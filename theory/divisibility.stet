@@ -90,10 +90,6 @@ pub proof fn wraps_alike_in_fewer_bits(bits: Int, a: Int, b: Int) {
   congruent_wraps_alike(bits, a, b)
 }
 
-pub proof fn words_wrap(a: u64, b: u64) {
-  claim congruent(64, a -% b, a - b) and congruent(64, a *% b, a * b)
-}
-
 pub proof fn twos_add_up(i: Int, a: Int, j: Int, b: Int, bits: Int) {
   require congruent(i, a, 0), congruent(j, b, 0), 0 <= bits <= i + j
   claim congruent(bits, a * b, 0)

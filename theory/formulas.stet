@@ -107,7 +107,8 @@ pub proof fn value_of_plus_multiple(a: [Int], b: [Int], factor: Int, x: Int) {
   if a.size + b.size > 0 { value_of_plus_multiple(tail(a), tail(b), factor, x) }
 }
 
-// Lets code pass along a polynomial that's only there for a proof.
+// A polynomial of any size, with coefficients of any size, so that a claim or a proof can speak of
+// every one, as in `every source: Formula`.
 pub spec data Formula { terms: List<Int> }
 
 pub spec fn product(a: [Int], b: [Int]) -> [Int] {

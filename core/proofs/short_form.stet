@@ -102,7 +102,7 @@ proof fn factor_closes_the_gap(
   current: u64,
   factor: u64,
 ) {
-  require 0 <= k <= max_degree, agree_below(width, terms, source, k)
+  require 0 <= k <= max_falling_degree, agree_below(width, terms, source, k)
 
   spec power = falling_power(k)
 
@@ -148,7 +148,7 @@ proof fn one_more_value_agrees(
   k: Int,
   factor: u64,
 ) {
-  require 0 <= k <= max_degree, agree_below(width, before, source, k)
+  require 0 <= k <= max_falling_degree, agree_below(width, before, source, k)
   require congruent(width, value(before, k) + factor * factorial(k), value(source, k))
   require has_added_values(after, before, falling_power(k).terms, factor, 0)
   claim agree_below(width, after, source, k + 1)

@@ -1,7 +1,7 @@
 // Arithmetic modulo 2^64 on plain lists of coefficients, in which item k multiplies x^k. Nothing
 // here knows about widths, or reduces a list.
 
-part proofs/terms
+part proofs/arithmetic
 
 import ../theory/divisibility { congruent }
 import ../theory/formulas { value }

@@ -1,4 +1,4 @@
-part of terms
+part of arithmetic
 
 pub proof fn adding_terms_adds_values(
   after: [u64],
