@@ -8,86 +8,7 @@ import ./theory/formulas { value }
 import ./theory/notation { read_formula, signed_terms_in }
 import ./wrappoly { Polynomial, Width }
 
-pub proof fn equal_exactly_when_they_agree(p: Polynomial, q: Polynomial) {
-  require p.width == q.width
-  claim (p == q) == every x: u64 {
-    if x < 1 << p.width { p.evaluate(x) == q.evaluate(x) }
-  }
-
-  prove (p.separating_input(q) is none) == (p == q)
-}
-
-pub proof fn an_inverse_composes_to_the_identity(p: Polynomial) {
-  claim if p.inverse() is some(q) {
-    p.compose(q) == Polynomial.identity(p.width) and q.compose(p) == Polynomial.identity(p.width)
-  }
-
-  if p.inverse() is some(q) {
-    equal_exactly_when_they_agree(p.compose(q), Polynomial.identity(p.width))
-    equal_exactly_when_they_agree(q.compose(p), Polynomial.identity(p.width))
-  }
-}
-
-// No list of coefficients that computes the same function is shorter.
-pub proof fn the_short_form_is_shortest(p: Polynomial, other: [u64]) {
-  require every x: u64 {
-    if x < 1 << p.width { p.evaluate(x) == wrapped(p.width, value(other, x)) }
-  }
-
-  claim p.coefficients.size <= other.size
-
-  equal_exactly_when_they_agree(p, Polynomial(p.width, other))
-}
-
-// Someone who works out the printed formula, and wraps the answer, gets what `evaluate` does.
-pub proof fn the_text_computes_the_function(p: Polynomial, x: u64) {
-  claim read_formula("{p}", x) is some(exact) and wrapped(p.width, exact) == p.evaluate(x)
-}
-
-// These numbers are README.md's, so a slip in the table of factorials can't change them too.
-pub proof fn short_forms_have_few_coefficients(p: Polynomial) {
-  spec size = p.coefficients.size
-  claim if p.width <= 8 { size <= 10 }
-  claim if p.width <= 16 { size <= 18 }
-  claim if p.width <= 32 { size <= 34 }
-  claim size <= 66
-}
-
-// README.md's limit on each coefficient, in terms of the factorial itself.
-pub proof fn coefficients_drop_the_factorials_twos(p: Polynomial, k: Int, twos: Int) {
-  require 0 <= k < p.coefficients.size, twos >= 0, divides(1 << twos, factorial(k))
-  claim twos < p.width and p.coefficients[k] < 1 << (p.width - twos)
-
-  last = p.coefficients.size - 1
-  factorials.no_two_is_missed(k, twos)
-  prove factorials.falling_power(last).twos < p.width
-  prove factorials.falling_power(k).twos <= factorials.falling_power(last).twos
-}
-
-// No coefficient that's printed with minus signs is larger in size than half of that limit.
-pub proof fn signed_coefficients_are_at_most_half(p: Polynomial, at: Int, twos: Int) {
-  spec seen = signed_terms_in(p.signed_text()) else []
-
-  require 0 <= at < seen.size, twos >= 0, divides(1 << twos, factorial(seen[at].power))
-
-  spec limit = 1 << max(p.width - twos, 0)
-  claim -limit < 2 * seen[at].coefficient <= limit
-
-  if seen[at].power <= factorials.max_falling_degree {
-    factorials.no_two_is_missed(seen[at].power, twos)
-  }
-}
-
-pub proof fn equal_polynomials_print_alike(p: Polynomial, q: Polynomial) {
-  claim if p == q { "{p}" == "{q}" and p.signed_text() == q.signed_text() }
-}
-
-// README.md promises that a formula that's already short stays as its author wrote it.
-pub proof fn a_short_formula_is_kept(p: Polynomial) {
-  claim Polynomial(p.width, p.coefficients) == p
-
-  equal_exactly_when_they_agree(p, Polynomial(p.width, p.coefficients))
-}
+// Widths, and what a caller may pass
 
 pub proof fn widths_are_1_to_64(n: Int) { claim (Width.of(n) is not none) == (1 <= n <= 64) }
 
@@ -119,6 +40,17 @@ pub fn any_polynomial_can_be_used(p: Polynomial, q: Polynomial, x: u64, y: u64) 
   _ = (p.repeat(x), p.cycle(x), p.has_full_period(), p.distance(x, y))
 }
 
+// Equality
+
+pub proof fn equal_exactly_when_they_agree(p: Polynomial, q: Polynomial) {
+  require p.width == q.width
+  claim (p == q) == every x: u64 {
+    if x < 1 << p.width { p.evaluate(x) == q.evaluate(x) }
+  }
+
+  prove (p.separating_input(q) is none) == (p == q)
+}
+
 // Something stored under one polynomial is found under another exactly when the two are equal.
 pub fn equal_polynomials_are_one_key(p: Polynomial, q: Polynomial) -> (Bool, Bool) {
   claim result == (p == q, p == q)
@@ -128,6 +60,86 @@ pub fn equal_polynomials_are_one_key(p: Polynomial, q: Polynomial) -> (Bool, Boo
   map[p] = 0
   (set.has(q), map.has(q))
 }
+
+// The short form
+
+// No list of coefficients that computes the same function is shorter.
+pub proof fn the_short_form_is_shortest(p: Polynomial, other: [u64]) {
+  require every x: u64 {
+    if x < 1 << p.width { p.evaluate(x) == wrapped(p.width, value(other, x)) }
+  }
+
+  claim p.coefficients.size <= other.size
+
+  equal_exactly_when_they_agree(p, Polynomial(p.width, other))
+}
+
+// These numbers are README.md's, so a slip in the table of factorials can't change them too.
+pub proof fn short_forms_have_few_coefficients(p: Polynomial) {
+  spec size = p.coefficients.size
+  claim if p.width <= 8 { size <= 10 }
+  claim if p.width <= 16 { size <= 18 }
+  claim if p.width <= 32 { size <= 34 }
+  claim size <= 66
+}
+
+// README.md's limit on each coefficient, in terms of the factorial itself.
+pub proof fn coefficients_drop_the_factorials_twos(p: Polynomial, k: Int, twos: Int) {
+  require 0 <= k < p.coefficients.size, twos >= 0, divides(1 << twos, factorial(k))
+  claim twos < p.width and p.coefficients[k] < 1 << (p.width - twos)
+
+  last = p.coefficients.size - 1
+  factorials.no_two_is_missed(k, twos)
+  prove factorials.falling_power(last).twos < p.width
+  prove factorials.falling_power(k).twos <= factorials.falling_power(last).twos
+}
+
+// README.md promises that a formula that's already short stays as its author wrote it.
+pub proof fn a_short_formula_is_kept(p: Polynomial) {
+  claim Polynomial(p.width, p.coefficients) == p
+
+  equal_exactly_when_they_agree(p, Polynomial(p.width, p.coefficients))
+}
+
+// Inverses
+
+pub proof fn an_inverse_composes_to_the_identity(p: Polynomial) {
+  claim if p.inverse() is some(q) {
+    p.compose(q) == Polynomial.identity(p.width) and q.compose(p) == Polynomial.identity(p.width)
+  }
+
+  if p.inverse() is some(q) {
+    equal_exactly_when_they_agree(p.compose(q), Polynomial.identity(p.width))
+    equal_exactly_when_they_agree(q.compose(p), Polynomial.identity(p.width))
+  }
+}
+
+// Printing
+
+// Someone who works out the printed formula, and wraps the answer, gets what `evaluate` does.
+pub proof fn the_text_computes_the_function(p: Polynomial, x: u64) {
+  claim read_formula("{p}", x) is some(exact) and wrapped(p.width, exact) == p.evaluate(x)
+}
+
+// No coefficient that's printed with minus signs is larger in size than half of its limit.
+pub proof fn signed_coefficients_are_at_most_half(p: Polynomial, at: Int, twos: Int) {
+  spec seen = signed_terms_in(p.signed_text()) else []
+
+  require 0 <= at < seen.size, twos >= 0, divides(1 << twos, factorial(seen[at].power))
+
+  spec limit = 1 << max(p.width - twos, 0)
+  claim -limit < 2 * seen[at].coefficient <= limit
+
+  if seen[at].power <= factorials.max_falling_degree {
+    factorials.no_two_is_missed(seen[at].power, twos)
+  }
+}
+
+pub proof fn equal_polynomials_print_alike(p: Polynomial, q: Polynomial) {
+  claim if p == q { "{p}" == "{q}" and p.signed_text() == q.signed_text() }
+}
+
+// Streams
 
 // Together, these say that a repeat is that many copies, composed one at a time on either side.
 pub proof fn no_copies_are_the_identity(p: Polynomial) {
