@@ -169,7 +169,7 @@ a product takes a few microseconds, a composition about 7, and an inverse about 
 expect 5 to 15 times as long, and more for the first calls.
 
 ## What's proved
-These hold for every width, polynomial and input. The claims are in wrappoly.stet and proved.stet,
+These hold for every width, polynomial and input. The claims are on the calls and in proved.stet,
 and the mathematics behind them is in theory/.
 - A polynomial's value is the exact value of the formula that it was built from, wrapped to the
   width. No polynomial for the same function has a lower degree than its short form. One may have
@@ -200,7 +200,7 @@ and the mathematics behind them is in theory/.
 
 The proofs rely on Stet's standard library, and on definitions of what a formula and a stream mean:
 `value` and `wrapped` in theory/, the readers of formulas in theory/notation.stet, and `after` in
-wrappoly.stet. They show that a call ends, and not how soon. The two limits on evaluations count
+definitions.stet. They show that a call ends, and not how soon. The two limits on evaluations count
 only calls of the evaluating functions in core/arithmetic.stet, so they'd miss a search that did its own
 arithmetic.
 

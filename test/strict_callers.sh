@@ -61,9 +61,12 @@ for line in $(printf '%s\n' "$every_call" | sed -n '\|// => |='); do
   check_calls "$both" "$(printf '%s\n' "$every_call" | sed "$line!{\|// => |d;}")"
 done
 
-# A call that's added to the package has to be added there too. `new` is written `Polynomial(…)`.
+# A call that's added to the package has to be added there too. `stet doc` lists those of every part
+# of the module. `new` is written `Polynomial(…)`.
 public_name='s/^(pub|export) (inline )?fn ([A-Za-z]+\.)?([a-z0-9_]+).*/\4/p'
-for name in $(sed -nE "$public_name" "$package/wrappoly.stet"); do
+names=$(cd "$package" && stet doc wrappoly.stet --quiet | sed -nE "$public_name")
+[ -n "$names" ] || { echo "stet doc lists no public calls." && status=1; }
+for name in $names; do
   case "$every_call .new(" in
     *".$name("*) ;;
     *) echo "tests/every_call.stet doesn't call $name." && status=1 ;;

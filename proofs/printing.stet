@@ -1,6 +1,65 @@
-// The steps from the signed form's coefficients to what a reader finds in its text.
+// The steps from a polynomial's coefficients to what a reader finds in its text.
 
 part of wrappoly
+
+spec fn is_term(text: [u8], coefficient: Int, power: Int) -> Bool {
+  power >= 0 and is_unbroken(text) and term_in(text) == some(Term { coefficient, power })
+}
+
+proof fn terms_are_read_back(coefficient: Int, power: Int) {
+  spec (digits, exponent) = (decimal(coefficient), "^" + decimal(power))
+
+  require coefficient >= 0, power >= 0
+
+  claim is_term(digits, coefficient, 0)
+  claim is_term("x", 1, 1) and is_term(digits + "x", coefficient, 1)
+  claim is_term("x" + exponent, 1, power) and is_term(digits + "x" + exponent, coefficient, power)
+
+  // Both numbers are all digits, so a reader finds the x between them.
+  notation.number_is_read_back(coefficient)
+  notation.number_is_read_back(power)
+}
+
+// Whether the parts add up to the terms in x^k and above.
+spec fn are_terms_from(parts: [[u8]], coefficients: [u64], k: Int) -> Bool {
+  0 <= k <= coefficients.size and (every part in parts { is_unbroken(part) }) and every x: u64 {
+    read_sum(parts, x) == some(value(coefficients, x) - value(coefficients[..k], x))
+  }
+}
+
+proof fn one_more_term_is_read(after: [[u8]], before: [[u8]], coefficients: [u64], k: Int) {
+  require k >= 0, are_terms_from(before, coefficients, k + 1)
+  require if coefficients[k] == 0 {
+    after == before
+  } else {
+    after.last() is some(term)
+      and after[..after.size - 1] == before
+      and is_term(term, coefficients[k], k)
+  }
+
+  claim are_terms_from(after, coefficients, k)
+
+  prove every x: u64 {
+    read_sum(after, x) == some(value(coefficients, x) - value(coefficients[..k], x))
+  } by {
+    formulas.value_by_last(coefficients[..k + 1], x)
+  }
+}
+
+proof fn all_terms_are_read(parts: [[u8]], coefficients: [u64]) {
+  spec text = if parts.is_empty() { "0" } else { parts.join(" + ") }
+
+  require are_terms_from(parts, coefficients, 0)
+
+  claim every x: u64 { read_formula(text, x) == some(value(coefficients, x)) }
+
+  // Zero has no parts, and is printed as if it had one.
+  if parts.is_empty() {
+    notation.joined_terms_are_read_back(["0"])
+  } else {
+    notation.joined_terms_are_read_back(parts)
+  }
+}
 
 // The terms in x^k and above that aren't zero, highest first.
 spec fn nonzero_terms(signed: [Int], k: Int) -> List<Term> {
