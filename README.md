@@ -199,7 +199,7 @@ and the mathematics behind them is in theory/.
 - Every call in the table ends, and none panics, given valid and matching widths and enough memory.
 
 The proofs rely on Stet's standard library, and on definitions of what a formula and a stream mean:
-`value` and `wrapped` in theory/, the readers of formulas in theory/notation.stet, and `after` in
+`value` and `wrapped` in theory/, the reader of formulas in theory/notation.stet, and `after` in
 definitions.stet. They show that a call ends, and not how soon. The two limits on evaluations count
 only calls of the evaluating functions in core/arithmetic.stet, so they'd miss a search that did its own
 arithmetic.

@@ -8,20 +8,10 @@ pub Polynomial is Shown {
   fn text(self) -> Text {
     claim terminates
     claim every x: u64 { read_formula(result, x) == some(value(@coefficients, x)) }
+    claim has_no_minus_sign(result)
 
-    var parts = List<Text>()
-    for power, coefficient in reverse @coefficients {
-      // The parts so far add up to the terms that are done.
-      invariant are_terms_from(parts, @coefficients, power)
-
-      spec before = parts
-      if coefficient != 0 { parts.push(term_text(coefficient, power)) }
-      proof one_more_term_is_read(parts, before, @coefficients, power)
-    }
-
-    // A reader who splits the text at each plus sign gets the same parts back.
-    proof all_terms_are_read(parts, @coefficients)
-    if parts.is_empty() { "0" } else { parts.join(" + ") }
+    proof formulas.high_zeros_add_nothing(@coefficients.map(n => SignedWord(n)), @coefficients)
+    formula_text(@coefficients, n => n)
   }
 }
 
@@ -30,20 +20,35 @@ pub Polynomial is Shown {
 // notation too, so it can't be pasted into code.
 pub fn Polynomial.signed_text(self) -> Text {
   claim terminates
-  claim signed_terms_in(result) is some(seen)
+  claim terms_in(result) is some(seen)
     and (every x: u64 { wrapped(@width, total_at(seen, x)) == @evaluate(x) })
     and every term in seen { is_within_half(@width, term.power, term.coefficient) }
 
   signed = signed_form.from_short(@width, @coefficients)
-  var text = ""
-  for power, coefficient in reverse signed {
-    // The text so far has the terms that are done.
-    invariant spells(text, nonzero_terms(signed, power))
+  proof agreeing_is_wrapping_alike(@width, signed, @coefficients)
+  formula_text(signed, n => n)
+}
 
+// Lays out the terms that aren't zero, highest power first. It widens each item as it goes, since
+// copying a short form into a list of SignedWords would slow down one that has few terms.
+fn formula_text<T: Plain>(items: [T], widen: pure fn(T) -> SignedWord) -> Text {
+  spec coefficients = items.map(item => widen(item))
+
+  claim terms_in(result) == some(printed_terms(coefficients))
+  claim every x: u64 { read_formula(result, x) == some(value(coefficients, x)) }
+  claim if (every n in coefficients { n >= 0 }) { has_no_minus_sign(result) }
+
+  var text = ""
+  for power, item in reverse items {
+    // The text so far has the terms that are done.
+    invariant spells(text, nonzero_terms(coefficients, power))
+    invariant if (every n in coefficients { n >= 0 }) { has_no_minus_sign(text) }
+
+    coefficient = widen(item)
     if coefficient == 0 { continue }
 
     term = term_text(u64(coefficient.abs()), power)
-    proof one_more_signed_term_is_read(text, term, signed, power)
+    proof one_more_term_is_read(text, term, coefficients, power)
     if not text.is_empty() {
       text.add(if coefficient < 0 { " - " } else { " + " })
     } else if coefficient < 0 {
@@ -53,7 +58,7 @@ pub fn Polynomial.signed_text(self) -> Text {
     text.add(term)
   }
 
-  proof all_signed_terms_are_read(self, text, signed)
+  proof all_terms_are_read(text, coefficients)
   if text.is_empty() { "0" } else { text }
 }
 

@@ -5,7 +5,7 @@ import ./core/factorials
 import ./theory/divisibility { divides, wrapped }
 import ./theory/falling { factorial }
 import ./theory/formulas { value }
-import ./theory/notation { read_formula, signed_terms_in }
+import ./theory/notation { read_formula, terms_in }
 import ./wrappoly { Polynomial, Width }
 
 // Widths, and what a caller may pass
@@ -123,7 +123,7 @@ pub proof fn the_text_computes_the_function(p: Polynomial, x: u64) {
 
 // No coefficient that's printed with minus signs is larger in size than half of its limit.
 pub proof fn signed_coefficients_are_at_most_half(p: Polynomial, at: Int, twos: Int) {
-  spec seen = signed_terms_in(p.signed_text()) else []
+  spec seen = terms_in(p.signed_text()) else []
 
   require 0 <= at < seen.size, twos >= 0, divides(1 << twos, factorial(seen[at].power))
 

@@ -17,13 +17,13 @@ import ./core/arithmetic { evaluation_count }
 import ./core/factorials { max_size }
 import ./core/reversing
 import ./core/short_form { are_samples, interpolate, is_short, max_coefficient_count, reduce }
-import ./core/signed_form { is_within_half }
+import ./core/signed_form { SignedWord, is_within_half }
 import ./core/words { low_bits, minus_one }
 import ./theory/divisibility { congruent, wrapped }
 import ./theory/formulas { Formula, agree, value }
 import ./theory/lifting { passes_rivest_test }
 import ./theory/notation {
-  Term, is_unbroken, read_formula, read_sum, signed_terms_in, term_in, total_at,
+  Term, has_no_minus_sign, is_unbroken, read_formula, term_in, terms_in, total_at,
 }
 import ./theory/periods { cycle_doublings, next_bit_doubles }
 import ./theory/streams { is_on_cycle, iterate, meets }

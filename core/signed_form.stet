@@ -13,13 +13,16 @@ import ./factorials { falling_power, max_falling_degree }
 import ./short_form { coefficient_bits, max_coefficient_count, reduce }
 import ./words { Width, low_bits, minus_one }
 
+// A word with a sign, which can hold a coefficient of either form.
+pub type SignedWord = i128 where -(1 << 64) < it < 1 << 64
+
 // Whether n is in the range for the coefficient of x^k.
 pub spec fn is_within_half(width: Width, k: Int, n: Int) -> Bool {
   k >= 0 and -(1 << coefficient_bits(width, k)) < 2 * n <= 1 << coefficient_bits(width, k)
 }
 
 // Returns the signed form of the function that this short form computes.
-pub fn from_short(width: Width, short: [u64]) -> List<i128> {
+pub fn from_short(width: Width, short: [u64]) -> List<SignedWord> {
   proved require short.size <= max_coefficient_count
   claim agree(width, result, short) and every k, n in result { is_within_half(width, k, n) }
 
@@ -32,7 +35,7 @@ pub fn from_short(width: Width, short: [u64]) -> List<i128> {
   spec reduced = raised
   raised.grow_to(short.size, 0)
   proof formulas.high_zeros_add_nothing(raised, reduced)
-  signed = List.filled_by(short.size, k => i128(raised[k]) - offsets[k])
+  signed = List.filled_by(short.size, k => SignedWord(i128(raised[k]) - offsets[k]))
   proof offsets_cancel(width, signed, raised, unreduced, short, offsets)
   signed
 }

@@ -64,8 +64,8 @@ test "equal polynomials print alike" {
 
 fn check_at(width: Width, coefficients: [u64], inputs: [u64]) {
   p = Polynomial(width, coefficients)
-  seen = model.signed_coefficients_in(p.signed_text())
-  expect p.signed_text() == model.signed_formula(seen)
+  seen = model.coefficients_in(p.signed_text())
+  expect p.signed_text() == model.formula(seen)
   for k, n in seen {
     expect -model.limit(width, k) < 2 * n <= model.limit(width, k)
   }
@@ -77,7 +77,7 @@ fn check_at(width: Width, coefficients: [u64], inputs: [u64]) {
   // Where taking the limits off keeps the function, nothing else changes.
   plain = model.limits_taken_off(width, p.coefficients)
   if inputs.all(x => model.signed_value(width, plain, x) == model.value(width, coefficients, x)) {
-    expect p.signed_text() == model.signed_formula(plain)
+    expect p.signed_text() == model.formula(plain)
   }
 }
 
@@ -111,6 +111,6 @@ test "a formula that keeps within half of each limit prints as it was written" {
     })
 
     p = Polynomial(width, written.map(n => u64(n.floor_mod(i128(1) << 64))))
-    expect p.signed_text() == model.signed_formula(written)
+    expect p.signed_text() == model.formula(written)
   }
 }

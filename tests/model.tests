@@ -26,37 +26,6 @@ pub fn visits_every_value(width: Narrow, coefficients: [u64]) -> Bool {
   outputs(width, coefficients).sorted() == inputs(width)
 }
 
-// Reads a formula such as "2x^2 + x + 7" into its terms, from left to right, each as a coefficient
-// and a power.
-pub fn terms_in(formula: Str) -> List<(u64, Int)> {
-  formula.split_text(" + ").map(term => read_term(term) else panic("not a term"))
-}
-
-fn read_term(term: Str) -> (u64, Int)? {
-  (digits, after_x) = term.cut('x')
-  exponent = after_x else return (try digits.to_u64(), 0)
-  coefficient = if digits.is_empty() { 1 } else { try digits.to_u64() }
-  power = if exponent.is_empty() {
-    1
-  } else {
-    try (try exponent.strip_prefix("^")).parse_digits(10)
-  }
-
-  (coefficient, power)
-}
-
-// What someone gets by working out the formula as it's written.
-pub fn value_of_formula(width: Int, formula: Str, x: u64) -> u64 {
-  var total: u64 = 0
-  for (coefficient, power) in terms_in(formula) {
-    var term = coefficient
-    for _ in 0..power { term *%= x }
-    total +%= term
-  }
-
-  wrapped(width, total)
-}
-
 // The limit on the coefficient of x^k, which is 2^width without the twos of k!.
 pub fn limit(width: Int, k: Int) -> i128 {
   var left = i128(1) << width
@@ -80,7 +49,7 @@ pub fn limits_taken_off(width: Int, short: [u64]) -> List<i128> {
 }
 
 // Lays out coefficients that may be negative, as in "-x^2 + 5x - 1".
-pub fn signed_formula(coefficients: [i128]) -> Text {
+pub fn formula(coefficients: [i128]) -> Text {
   var terms = List<Text>()
   for power, n in reverse coefficients {
     number = if power > 0 and n.abs() == 1 { "{n}".replace("1", "") } else { "{n}" }
@@ -92,9 +61,9 @@ pub fn signed_formula(coefficients: [i128]) -> Text {
 }
 
 // Reads such a formula into its coefficients, constant term first.
-pub fn signed_coefficients_in(formula: Str) -> List<i128> {
+pub fn coefficients_in(text: Str) -> List<i128> {
   var coefficients = List<i128>()
-  sum = formula.replace(" - ", " + -")
+  sum = text.replace(" - ", " + -")
   for term in sum.split_text(" + ") {
     (size, power) = read_term(term.trim_prefix("-")) else panic("not a term")
     coefficients.grow_to(power + 1, 0)
@@ -104,6 +73,21 @@ pub fn signed_coefficients_in(formula: Str) -> List<i128> {
   coefficients
 }
 
+// Returns the term's coefficient and its power.
+fn read_term(term: Str) -> (u64, Int)? {
+  (digits, after_x) = term.cut('x')
+  exponent = after_x else return (try digits.to_u64(), 0)
+  coefficient = if digits.is_empty() { 1 } else { try digits.to_u64() }
+  power = if exponent.is_empty() {
+    1
+  } else {
+    try (try exponent.strip_prefix("^")).parse_digits(10)
+  }
+
+  (coefficient, power)
+}
+
+// What someone gets by working out a formula with these coefficients.
 pub fn signed_value(width: Int, coefficients: [i128], x: u64) -> u64 {
   value(width, coefficients.map(n => u64(n.floor_mod(i128(1) << 64))), x)
 }

@@ -31,8 +31,11 @@ test "powers of two digits, up to the highest" {
 // Each is compared with the coefficients that the polynomial was built from, before any reducing.
 fn check_at(width: Width, coefficients: [u64], inputs: [u64]) {
   formula = "{Polynomial(width, coefficients)}"
+  expect not formula.contains("-")
+
+  seen = model.coefficients_in(formula)
   for x in inputs {
-    expect model.value_of_formula(width, formula, x) == model.value(width, coefficients, x)
+    expect model.signed_value(width, seen, x) == model.value(width, coefficients, x)
   }
 }
 
@@ -50,12 +53,5 @@ test "the text computes the function at every width and the highest degree" (see
 // the ones that print differently, and random words are hardly ever those.
 test "the text has the terms that aren't zero, highest first" (width: Width, seed: u64) {
   p = Polynomial(width, samples.random_words(seed, longest_short_form).map(word => word % 3))
-  var terms = List<(u64, Int)>()
-  for power, coefficient in reverse p.coefficients {
-    if coefficient != 0 { terms.push((coefficient, power)) }
-  }
-
-  if terms.is_empty() { terms.push((0, 0)) }
-  expect model.terms_in("{p}") == terms
-  expect not "{p}".split_text(" + ").any(term => term.starts_with("1x") or term.ends_with("^1"))
+  expect "{p}" == model.formula(p.coefficients.map(n => i128(n)))
 }
