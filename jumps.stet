@@ -40,37 +40,82 @@ fn Jumps.comes_back(self, x: u64) -> Bool {
   @ahead(@step.width, x) == x
 }
 
-// Returns the distance to the goal from a start that's on a cycle. It matches the goal one bit at a
-// time, from the lowest.
-fn Jumps.distance_around(self, start: u64, goal: u64) -> u64? {
-  // This can't be a `proved require`. With one, a program that says `must not panic` or
-  // `must terminate` can't be released if it calls `distance`.
-  spec is_valid = @step.comes_back(start) and goal < 1 << @step.width
+// Steps along the seed's stream until it's on its cycle, or at the goal if that comes sooner.
+// Returns the number of steps, and the value that they lead to.
+fn Jumps.walk_lead_in(self, seed: u64, goal: u64?) -> (Int, u64) {
+  spec taken = result.0
+  spec reached = result.1
 
-  claim if is_valid { (result is not none) == @step.reaches(start, goal) }
-  claim if is_valid and result is some(count) {
-    @step.first_reaches_after(start, goal, count) and count < 1 << doublings_around(@step, start)
+  claim 0 <= taken < 2 * @step.width and reached == @step.after(seed, taken)
+  claim @step.comes_back(reached) or reached == goal
+  claim every earlier in 0..taken {
+    not @step.comes_back(@step.after(seed, earlier)) and @step.after(seed, earlier) != goal
   }
 
-  var at = start, steps: u64 = 0, doublings = 0
-  for matched in 0..@step.width {
-    invariant if is_valid {
-      at == @step.after(start, steps)
-        and wrapped(matched, at) == wrapped(matched, goal)
-        and doublings == cycle_doublings(matched, @step.coefficients, start)
-    }
+  // A lead-in is shorter than twice the width, so it can be walked.
+  var at = low_bits(seed, @step.width), steps = 0
+  while not @comes_back(at) and at != goal {
+    invariant 0 <= steps < 2 * @step.width and at == @step.after(seed, steps)
+    decreases 2 * @step.width - steps
 
+    proof lead_in_ends(@step, seed)
+    at = @step.evaluate(at)
+    steps += 1
+  }
+
+  (steps, at)
+}
+
+// A trip around a cycle, from a start that's on it.
+//
+// That has to be a type's claim, and not a `proved require` on the methods. With one of those, a
+// program that says `must not panic` or `must terminate` can't be released if it calls `distance`.
+type Lap { jumps: read Jumps, start: u64 }
+  claim @jumps.step.comes_back(@start)
+
+// Returns the length of the shortest jump that comes back to the start.
+fn Lap.length(self) -> i128 {
+  spec p = @jumps.step
+
+  claim p.first_comes_back_after(@start, result)
+  claim any k in 0..p.width + 1 { result == 1 << k }
+
+  var doublings = 0
+  while @jumps.ahead(doublings, @start) != @start {
+    invariant 0 <= doublings <= doublings_around(p, @start)
+    decreases p.width - doublings
+
+    proof only_long_jumps_come_back(p, @start, doublings)
+    doublings += 1
+  }
+
+  proof lap_is_the_fewest_steps(p, @start)
+  i128(1) << doublings
+}
+
+// Returns the distance from the start to the target, or none if it isn't on this cycle. It matches
+// the target one bit at a time, from the lowest.
+fn Lap.distance_to(self, target: u64) -> u64? {
+  spec p = @jumps.step
+
+  claim (result is not none) == p.reaches(@start, target)
+  claim if result is some(count) {
+    p.first_reaches_after(@start, target, count) and count < 1 << doublings_around(p, @start)
+  }
+
+  goal = low_bits(target, @jumps.step.width)
+  var at = @start, steps: u64 = 0, doublings = 0
+  for matched in 0..@jumps.step.width {
+    invariant at == p.after(@start, steps) and wrapped(matched, at) == wrapped(matched, goal)
+    invariant doublings == cycle_doublings(matched, p.coefficients, @start)
     invariant steps < 1 << doublings
 
     // The matched bits come back every 2^doublings steps, so only that jump leaves them alone.
     // Either it flips the next bit, whose cycle is then twice as long, or nothing can.
     bits = matched + 1
-    next = @ahead(doublings, at)
+    next = @jumps.ahead(doublings, at)
     is_wrong = low_bits(at, bits) != low_bits(goal, bits)
-    proof if is_valid {
-      a_jump_may_mend_the_next_bit(@step, start, goal, matched, steps)
-    }
-
+    proof a_jump_may_mend_the_next_bit(p, @start, goal, matched, steps)
     if low_bits(next, bits) != low_bits(at, bits) {
       if is_wrong {
         at = next
@@ -79,14 +124,11 @@ fn Jumps.distance_around(self, start: u64, goal: u64) -> u64? {
 
       doublings += 1
     } else if is_wrong {
-      proof if is_valid {
-        a_stuck_bit_is_never_mended(@step, start, goal, matched, steps)
-      }
-
+      proof a_stuck_bit_is_never_mended(p, @start, goal, matched, steps)
       return none
     }
   }
 
-  proof if is_valid { the_first_lap_is_soonest(@step, start, goal, steps) }
+  proof the_first_lap_is_soonest(p, @start, goal, steps)
   steps
 }

@@ -48,29 +48,8 @@ pub fn Polynomial.cycle(self, seed: u64) -> Cycle {
   claim any doublings in 0..@width + 1 { result.length == 1 << doublings }
 
   jumps = @jumps()
-
-  // A lead-in is shorter than twice the width, so it can be walked.
-  var at = low_bits(seed, @width), lead_in = 0
-  while not jumps.comes_back(at) {
-    invariant 0 <= lead_in < 2 * @width and at == @after(seed, lead_in)
-    decreases 2 * @width - lead_in
-
-    proof lead_in_ends(self, seed)
-    at = @evaluate(at)
-    lead_in += 1
-  }
-
-  var doublings = 0
-  while jumps.ahead(doublings, at) != at {
-    invariant 0 <= doublings <= doublings_around(self, at)
-    decreases @width - doublings
-
-    proof only_long_jumps_come_back(self, at, doublings)
-    doublings += 1
-  }
-
-  proof lap_is_the_fewest_steps(self, at)
-  Cycle { lead_in, length: i128(1) << doublings }
+  (lead_in, start) = jumps.walk_lead_in(seed, none)
+  Cycle { lead_in, length: Lap { jumps, start }.length() }
 }
 
 // Whether one cycle runs through every value of the width.
@@ -92,20 +71,11 @@ pub fn Polynomial.distance(self, seed: u64, target: u64) -> u64? {
 
   jumps = @jumps()
   goal = low_bits(target, @width)
-  var at = low_bits(seed, @width), steps: u64 = 0
-  while not jumps.comes_back(at) {
-    invariant steps < 2 * @width and at == @after(seed, steps)
-    decreases 2 * @width - steps
+  (walked, start) = jumps.walk_lead_in(seed, goal)
+  if start == goal { return u64(walked) }
 
-    if at == goal { return steps }
-
-    proof lead_in_ends(self, seed)
-    at = @evaluate(at)
-    steps += 1
-  }
-
-  proof only_the_cycle_is_left(self, seed, target, steps)
-  rest = try jumps.distance_around(at, goal)
-  proof distances_add_up(self, seed, target, steps, rest)
-  steps + rest
+  proof only_the_cycle_is_left(self, seed, target, walked)
+  rest = try Lap { jumps, start }.distance_to(goal)
+  proof distances_add_up(self, seed, target, walked, rest)
+  u64(walked) + rest
 }
