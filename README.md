@@ -12,20 +12,32 @@ Add it to a Stet project with `stet add PATH/TO/THIS/FOLDER local/wrappoly`.
 import local/wrappoly { Polynomial }
 
 fn main() {
-  // Coefficients start with the constant term, so these are 128x^2 and 128x.
-  Console.print("{Polynomial(8, [0, 0, 128]) == Polynomial(8, [0, 128])}")  // true
+  // The width comes first, and then the coefficients from the constant term up.
+  // So these are 128x^2 and 128x.
+  Console.print("equal in 8 bits: {Polynomial(8, [0, 0, 128]) == Polynomial(8, [0, 128])}")
 
   if Polynomial(16, [0, 0, 128]).separating_input(Polynomial(16, [0, 128])) is some(x) {
-    Console.print("in 16 bits they differ at {x}")  // in 16 bits they differ at 2
+    Console.print("in 16 bits they differ at {x}")
   }
 
   scramble = Polynomial(8, [7, 3, 16])
   if scramble.inverse() is some(unscramble) {
-    Console.print("{unscramble}")  // 80x^2 + 203x + 35
-    Console.print("{unscramble.evaluate(scramble.evaluate(42))}")  // 42
-    Console.print("{unscramble.compose(scramble)}")  // x
+    Console.print("{scramble} is undone by {unscramble}")
+    scrambled = scramble.evaluate(42)
+    Console.print("42 becomes {scrambled}, and then {unscramble.evaluate(scrambled)} again")
+    Console.print("together they make {unscramble.compose(scramble)}")
   }
 }
+```
+
+It prints:
+
+```text
+equal in 8 bits: true
+in 16 bits they differ at 2
+16x^2 + 3x + 7 is undone by 80x^2 + 203x + 35
+42 becomes 197, and then 42 again
+together they make x
 ```
 
 demo/main.stet is a longer example, which checks a rewrite and builds a 32-bit scrambler. Build it
@@ -219,8 +231,7 @@ try each call that should panic.
   hand, with node 22 for Wasm and JavaScript.
 - The layout of both printed forms, such as that each power appears once, highest first.
 - That with minus signs, the lower terms change only where the function needs them to.
-- That the example under Streams prints what's shown, and the one under Minus signs computes its
-  formula.
+- That both programs print what's shown, and the function under Minus signs computes its formula.
 
 The tests also compare the package with a plain model, on every input at up to 8 bits and on samples
 at wider ones.

@@ -1,7 +1,7 @@
 // Checks a generator's period, and splits its stream among workers. README.md shows this program.
 import wrappoly { Polynomial }
 
-fn main() {
+pub fn main() {
   // Being reversible isn't enough. In 32 bits, 2x^2 + x is, but this seed soon comes back.
   weak = Polynomial(32, [0, 1, 2])
   Console.print("{weak} has full period: {weak.has_full_period()}")
