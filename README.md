@@ -1,12 +1,16 @@
 # wrappoly
-Polynomials in one variable over integers that wrap around, at any width from 1 to 64 bits.
+wrappoly is a Stet package for polynomials in one variable, over integers that wrap around at any
+width from 1 to 64 bits. It's for people who write optimizers, number scramblers and generators.
 
 When arithmetic wraps, different formulas can agree on every input: in 8 bits, 128x² is 128x. This
 package keeps each polynomial in a unique short form, so `==` says whether two compute the same
 function. It also decides whether one visits every value once, and if so constructs its inverse.
 For one that's fed its own output, it jumps ahead, and tells how long a seed runs before it repeats.
 
-Add it to a Stet project with `stet add PATH/TO/THIS/FOLDER local/wrappoly`.
+## Getting started
+In your Stet project, add the package with `stet add PATH/TO/THIS/FOLDER local/wrappoly`. Then save
+this program as src/main.stet, and run it with `stet run src/main.stet`. It compares two formulas,
+and undoes a scrambler.
 
 ```stet
 import local/wrappoly { Polynomial }
@@ -40,8 +44,8 @@ in 16 bits they differ at 2
 together they make x
 ```
 
-demo/main.stet is a longer example, which checks a rewrite and builds a 32-bit scrambler. Build it
-with `stet build demo/main.stet -o tmp/demo`.
+demo/main.stet is a longer example, which checks a rewrite and builds a 32-bit scrambler. In this
+folder, you can build it with `stet build demo/main.stet -o tmp/demo`.
 
 ## Calls
 | Call | What it gives |
@@ -71,13 +75,25 @@ program that says `must not panic`, `must terminate` or both can make any call a
 A polynomial can be the key of a Map or a Set, where all the formulas for one function at one width
 are the same key.
 
-Both printed forms, `"{p}"` and `p.signed_text()`, are in mathematical notation, and leave out the
-width. Neither can be pasted into code, where `^` is usually exclusive or. For `2x^2 + 7`, write
-`2 * x * x + 7` in arithmetic that wraps at that width.
+## The short form
+A product of k consecutive integers is a multiple of k!. So if k! has t factors of two, then
+2^(width − t) · x(x − 1)…(x − k + 1) is zero for every input. The package subtracts such
+polynomials, from the highest power down, until each coefficient is below its limit.
 
-## Minus signs
-In 32 bits, x − 1 prints as `x + 4294967295`. For a reader, `p.signed_text()` gives a formula for
-the same function with minus signs.
+The **limit** on the coefficient of x^k is 2^(width − t). In 8 bits that's 256 for the constant and
+for x, 128 for x² and x³, and 32 for x⁴. Once t reaches the width, the term is removed. That leaves
+at most 10 coefficients in 8 bits, 18 in 16, 34 in 32 and 66 in 64.
+
+A short form's coefficients are never negative, so in 8 bits −x² becomes `127x^2 + 128x`. A formula
+that's already in its short form stays as you wrote it.
+
+## Printing
+`"{p}"` prints the short form, and `p.signed_text()` prints the same function with minus signs. Both
+are in mathematical notation, and leave out the width. Neither can be pasted into code, where `^` is
+usually exclusive or. For `2x^2 + 7`, write `2 * x * x + 7` in arithmetic that wraps at that width.
+
+### Minus signs
+A small negative number wraps around to a large one, so minus signs are often easier to read.
 
 | Width | `"{p}"` | `p.signed_text()` |
 |-|-|-|
@@ -86,9 +102,8 @@ the same function with minus signs.
 | 8 | `128x + 129` | `128x - 127` |
 | 8 | `127x^2 + 128x` | `-x^2` |
 
-Each coefficient has a limit, which is given under The short form. In 8 bits that's 256 for the
-constant and for x, 128 for x² and x³, and 32 for x⁴. A coefficient that's more than half of its
-limit has the limit taken off, and one that's exactly half stays positive.
+A coefficient that's more than half of its limit has the limit taken off, and one that's exactly
+half stays positive.
 
 From x² up, taking a limit off can change the function, and then the lower terms change to make up
 for it. In the last row, the 128x² that was taken off is 128x, so the term in x goes. The right
@@ -160,78 +175,88 @@ The four calls work on any polynomial, reversible or not.
   check `cycle` for each seed that you use, since their lengths can differ widely.
 - **`distance`** is 0 from a value to itself, and a target in the lead-in counts.
 
-A cycle's length is always a power of two, and a lead-in is less than twice the width. So in every
-build, the calls walk only the lead-in, and go around the cycle by jumps of 1, 2, 4… steps.
+A cycle's length is always a power of two, and a lead-in is less than twice the width.
 
-In native code and Wasm, each answers within a hundredth of a second. With 66 coefficients in 64
-bits, the slowest is `repeat`, which takes about a millisecond in a native release. JavaScript has
-no such promise. There, expect that repeat to take 20 to 35 ms the first time, and 5 to 15 ms after.
+## Speed
+In every build, no call searches through every value or walks a cycle. The calls on streams walk
+only the lead-in, and go around the cycle by jumps of 1, 2, 4… steps.
 
-## The short form
-A product of k consecutive integers is a multiple of k!. So if k! has t factors of two, then
-2^(width − t) · x(x − 1)…(x − k + 1) is zero for every input. Subtracting such polynomials, from the
-highest power down, brings the coefficient of x^k below 2^(width − t), and removes it once t reaches
-the width. That leaves at most 10 coefficients in 8 bits, 18 in 16, 34 in 32 and 66 in 64.
+In native code and Wasm, each of the four calls on streams answers within a hundredth of a second.
+JavaScript has no such promise.
 
-Its coefficients are never negative, so in 8 bits `"{p}"` prints −x² as `127x^2 + 128x`. A formula
-that's already in its short form stays as you wrote it.
-
-No call searches through every value. In a release as native code, with 66 coefficients in 64 bits,
-a product takes a few microseconds, a composition about 7, and an inverse about 40. In JavaScript,
-expect 5 to 15 times as long, and more for the first calls.
+The times below are for the longest short forms, which have 66 coefficients in 64 bits.
+- In a native release, a product takes a few microseconds, a composition about 7, and an inverse
+  about 40. In JavaScript, expect 5 to 15 times as long, and more for the first calls.
+- The slowest call on streams is `repeat`, which takes about a millisecond in a native release. In
+  JavaScript, expect it to take 20 to 35 ms the first time, and 5 to 15 ms after.
 
 ## What's proved
-These hold for every width, polynomial and input. The claims are on the calls and in proved.stet,
-and the mathematics behind them is in theory/.
+These hold for every width, polynomial and input. The claims are on the calls themselves and in
+proved.stet, and the mathematics behind them is in theory/.
+
+**Values and the short form**
 - A polynomial's value is the exact value of the formula that it was built from, wrapped to the
-  width. No polynomial for the same function has a lower degree than its short form. One may have
-  fewer terms: in 8 bits, the short form of x¹⁰ has eight.
+  width.
 - A sum, a difference, a product or a composition has the value that its parts' values give.
+- A short form keeps to the limits on each coefficient and on how many there are. Reducing it again
+  leaves it as it is.
+- No polynomial for the same function has a lower degree than its short form. One may have fewer
+  terms: in 8 bits, the short form of x¹⁰ has eight.
+
+**Equality**
 - Two polynomials of one width are equal exactly when they agree on every input. If they aren't,
-  `separating_input` returns the smallest input on which they differ.
+  `separating_input` returns the smallest input on which they differ. It evaluates at most twice for
+  each coefficient of the longer short form.
 - In a Map or a Set, two polynomials are the same key exactly when they're equal.
-- `is_reversible` is true exactly when the polynomial visits every value, and none twice.
-- `is_reversible` evaluates the polynomial at most twice. `separating_input` evaluates at most
-  twice for each coefficient of the longer short form.
+
+**Inverses**
+- `is_reversible` is true exactly when the polynomial visits every value, and none twice. It
+  evaluates the polynomial at most twice.
 - `inverse` returns a polynomial exactly when `is_reversible` is true, and composing the two in
   either order gives `Polynomial.identity(width)`.
+
+**Printing**
+- Both printed forms give the polynomial's value, when you read `^` as a power and wrap the answer
+  to the width. Equal polynomials print alike, in either form.
+- The ordinary form has no minus sign, and has the short form's exact value, before any wrapping.
+- With minus signs, no coefficient is larger in size than half of its limit, and one that's exactly
+  half is positive.
+
+**Streams**
 - `p.repeat(n)` gives, for every input, what n single steps give. It equals n copies composed one at
   a time, and composing it with the inverse's repeat, in either order, gives the identity.
 - A lead-in, a cycle length and a distance are the counts that single steps would give, and a
   distance is none exactly when no number of steps reaches the target. A cycle length is a power of
   two, and a lead-in is less than twice the width.
 - `has_full_period` is true exactly when every seed's stream reaches every value.
-- Both printed forms give the polynomial's value, when you read `^` as a power and wrap the answer
-  to the width. Equal polynomials print alike, in either form.
-- With minus signs, no coefficient is larger in size than half of its limit, and one that's exactly
-  half is positive.
-- A short form keeps to the limits under The short form, on each coefficient and on how many there
-  are. Reducing it again leaves it as it is.
+
+**Widths and panics**
 - `Width.of` accepts exactly 1 to 64, and polynomials of different widths are never equal.
 - Every call in the table ends, and none panics, given valid and matching widths and enough memory.
 
 The proofs rely on Stet's standard library, and on definitions of what a formula and a stream mean:
-`value` and `wrapped` in theory/, the reader of formulas in theory/notation.stet, and `after` in
+`value` and `wrapped` in theory/, the reader of formulas in theory/notation.stet, and the words in
 definitions.stet. They show that a call ends, and not how soon. The two limits on evaluations count
-only calls of the evaluating functions in core/arithmetic.stet, so they'd miss a search that did its own
-arithmetic.
+only calls of the evaluating functions in core/arithmetic.stet, so they'd miss a search that did its
+own arithmetic.
 
-**Checked at run time:** that a width is from 1 to 64, and that two polynomials' widths match. Tests
+That a width is from 1 to 64, and that two polynomials' widths match, is checked at run time. Tests
 try each call that should panic.
 
-**Only tested:**
-- That a program with `must not panic` or `must terminate` can be released, since its release makes
-  its own proof of those. test/strict_callers.sh adds the package to another project, and releases
+## What's only tested
+- A program with `must not panic` or `must terminate` can be released. Its release makes its own
+  proof of those, so test/strict_callers.sh adds the package to another project, and releases
   programs that make every call, together and one at a time, on any inputs.
-- That the arithmetic, `inverse` and the calls on streams don't search every value or walk a cycle.
-  They run at every width under a limit on CPU time, which could miss a search at a small width.
-- That the four calls on streams each take less than a hundredth of a second in native code and
-  Wasm, and less than a tenth in JavaScript. test/timing.stet takes the best of 20 calls, on two
-  64-bit polynomials of the highest degree. First calls and the other times above were measured by
+- The arithmetic, `inverse` and the calls on streams don't search every value or walk a cycle. They
+  run at every width under a limit on CPU time, which could miss a search at a small width.
+- The four calls on streams each take less than a hundredth of a second in native code and Wasm, and
+  less than a tenth in JavaScript. test/timing.stet takes the best of 20 calls, on two 64-bit
+  polynomials of the highest degree. First calls and the other times under Speed were measured by
   hand, with node 22 for Wasm and JavaScript.
-- The layout of both printed forms, such as that each power appears once, highest first.
-- That with minus signs, the lower terms change only where the function needs them to.
-- That both programs print what's shown, and the function under Minus signs computes its formula.
+- Both printed forms are laid out as shown, so each power appears once, highest first.
+- With minus signs, the lower terms change only where the function needs them to.
+- Both programs on this page print what's shown, and the function under Minus signs computes its
+  formula.
 
 The tests also compare the package with a plain model, on every input at up to 8 bits and on samples
 at wider ones.

@@ -79,7 +79,7 @@ test "README.md never offers a printed form for code without a warning about ^" 
 }
 
 test "the section that offers minus signs has the warning, and the formula written out" {
-  sections = readme.utf8_lossy().split_text("\n## ")
+  sections = readme.utf8_lossy().split_text("\n#")
   section = try sections.first_where(text => text.contains(as_shown(cubic_source)))
   expect section.contains("signed_text") and section.contains("`x^3 - x`")
   expect mentions(section, ["notation"]) and passages(section).any(text => warns_of_caret(text))
