@@ -10,7 +10,6 @@ pub Polynomial is Shown {
     claim every x: u64 { read_formula(result, x) == some(value(@coefficients, x)) }
     claim has_no_minus_sign(result)
 
-    proof formulas.high_zeros_add_nothing(@coefficients.map(n => SignedWord(n)), @coefficients)
     formula_text(@coefficients, n => n)
   }
 }
@@ -42,6 +41,8 @@ fn formula_text<T: Plain>(items: [T], widen: pure fn(T) -> SignedWord) -> Text {
   for power, item in reverse items {
     // The text so far has the terms that are done.
     invariant spells(text, nonzero_terms(coefficients, power))
+
+    // Only a negative coefficient brings a minus sign.
     invariant if (every n in coefficients { n >= 0 }) { has_no_minus_sign(text) }
 
     coefficient = widen(item)

@@ -86,5 +86,6 @@ proof fn all_terms_are_read(text: [u8], signed: [Int]) {
     nonzero_terms_add_up(signed, 0, x)
   }
 
+  // With no terms, the "0" that's printed is read as one.
   notation.first_term_is_read_back("0", Term { coefficient: 0, power: 0 })
 }
