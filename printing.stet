@@ -10,7 +10,7 @@ pub Polynomial is Shown {
     claim every x: u64 { read_formula(result, x) == some(value(@coefficients, x)) }
     claim has_no_minus_sign(result)
 
-    formula_text(@coefficients, n => n)
+    formula_text(@coefficients, _ => false, n => n)
   }
 }
 
@@ -25,13 +25,18 @@ pub fn Polynomial.signed_text(self) -> Text {
 
   signed = signed_form.from_short(@width, @coefficients)
   proof agreeing_is_wrapping_alike(@width, signed, @coefficients)
-  formula_text(signed, n => n)
+  formula_text(signed, n => n < 0, n => if n < 0 { u64(-n) } else { u64(n) })
 }
 
-// Lays out the terms that aren't zero, highest power first. It widens each item as it goes, since
-// copying a short form into a list of SignedWords would slow down one that has few terms.
-fn formula_text<T: Plain>(items: [T], widen: pure fn(T) -> SignedWord) -> Text {
-  spec coefficients = items.map(item => widen(item))
+// Lays out the terms that aren't zero, highest power first. It asks for each item's sign and size,
+// since converting a short form to signed numbers would make it slower to print.
+fn formula_text<T: Plain>(
+  items: [T],
+  is_negative: pure fn(T) -> Bool,
+  size_of: pure fn(T) -> u64,
+) -> Text {
+  spec coefficients =
+    items.map(n => if is_negative(n) { -i128(size_of(n)) } else { i128(size_of(n)) })
 
   claim terms_in(result) == some(printed_terms(coefficients))
   claim every x: u64 { read_formula(result, x) == some(value(coefficients, x)) }
@@ -45,14 +50,13 @@ fn formula_text<T: Plain>(items: [T], widen: pure fn(T) -> SignedWord) -> Text {
     // Only a negative coefficient brings a minus sign.
     invariant if (every n in coefficients { n >= 0 }) { has_no_minus_sign(text) }
 
-    coefficient = widen(item)
-    if coefficient == 0 { continue }
+    if not is_negative(item) and size_of(item) == 0 { continue }
 
-    term = term_text(u64(coefficient.abs()), power)
+    term = term_text(size_of(item), power)
     proof one_more_term_is_read(text, term, coefficients, power)
     if not text.is_empty() {
-      text.add(if coefficient < 0 { " - " } else { " + " })
-    } else if coefficient < 0 {
+      text.add(if is_negative(item) { " - " } else { " + " })
+    } else if is_negative(item) {
       text.add("-")
     }
 
